@@ -6,3 +6,18 @@ pub type Speed = Decimal(2) where 1 <= it <= 200
 
 // From crest to trough, in centimeters.
 pub type Height = Decimal(1) where 0 <= it <= 500
+
+// A distance along the middle of the canal. A place is given by its distance from the start.
+pub type Meters = Int where 0 <= it <= 1_000_000
+
+// A part of the canal's length. It covers the meter that begins at `from`, but not the one at `to`.
+pub data Span { from: Meters, to: Meters } where from < to
+
+pub fn Span.size(self) -> Int { @to - @from }
+pub fn Span.has(self, meter: Int) -> Bool { @from <= meter < @to }
+
+pub fn Span.overlap(self, other: Span) -> Span? {
+  from = max(@from, other.from)
+  to = min(@to, other.to)
+  if from < to { Span { from, to } } else { none }
+}

@@ -1,0 +1,108 @@
+// The canal's outline and depths: a chain of four-sided reaches between surveyed cross-sections.
+import json { Json }
+import vectors { vec2 }
+import ./geometry { Point, Quad }
+import ./units { Meters, Span }
+
+// As seen when facing the canal's end.
+pub type Bank = left | right
+pub Bank is Json
+
+// Map coordinates in meters, with y a quarter turn counterclockwise from x.
+pub type Coordinate = F64 where -1e8 <= it <= 1e8, "must be within 100,000 km of the origin"
+pub type Depth = F64 where 0.1 <= it <= 100.0, "must be 0.1 to 100"
+
+pub data Section { left: [Coordinate; 2], right: [Coordinate; 2], depth_m: Depth }
+pub Section is Json
+
+// A line across the water.
+pub data Crossing { left: Point, right: Point }
+
+// The sides of a reach, in the order of its outline's edges.
+pub type Side = right_bank | ahead | left_bank | behind
+
+// The water between two sections, which is as deep as their average.
+pub data Reach { span: Span, start: Crossing, end: Crossing, outline: Quad, depth: F64 }
+
+// The reaches are in order, and each begins where the one before it ends.
+pub type Canal { pub readonly reaches: List<Reach>, pub readonly span: Span }
+
+// Each index is that of the later of two sections.
+pub type OutlineError = too_few_sections | too_close(Int) | not_convex(Int) | too_long
+
+OutlineError is Shown {
+  fn text(self) -> LogLine {
+    match self {
+      :too_few_sections => "a canal needs at least two sections"
+      :too_close(at) => "sections[{at}] is less than a meter past the one before it"
+      :not_convex(at) => "sections[{at}] and the one before it don't enclose a convex shape, or left and right are swapped"
+      :too_long => "the canal is over 1,000 km long"
+    }
+  }
+}
+
+fn Section.crossing(self) -> Crossing {
+  Crossing { left: vec2(@left[0], @left[1]), right: vec2(@right[0], @right[1]) }
+}
+
+pub fn Crossing.middle(self) -> Point { @left.mix(@right, 0.5) }
+
+// Returns none unless the water between two lines is convex, with `end` ahead of `start`.
+pub fn outline_between(start: Crossing, end: Crossing) -> Quad? {
+  Quad.of([start.right, end.right, end.left, start.left])
+}
+
+pub fn Canal.new(sections: [Section]) -> Canal {
+  var reaches = List<Reach>(), length = 0.0, from: Meters = 0
+  for at in 1..sections.size {
+    start = sections[at - 1].crossing()
+    end = sections[at].crossing()
+    gap = (end.middle() - start.middle()).length()
+    length += gap
+
+    // Each section is placed at the nearest whole meter, so rounding doesn't add up.
+    to = Meters.of(length.round().to_int() else panic("coordinates are bounded"))
+      else fail OutlineError.too_long
+    if gap < 0.999 or to <= from { fail OutlineError.too_close(at) }
+    outline = outline_between(start, end) else fail OutlineError.not_convex(at)
+    depth = (sections[at - 1].depth_m + sections[at].depth_m) / 2.0
+    reaches.push(Reach { span: Span { from, to }, start, end, outline, depth })
+    from = to
+  }
+
+  if reaches.is_empty() { fail OutlineError.too_few_sections }
+  Canal { reaches, span: Span { from: 0, to: from } }
+}
+
+pub fn Canal.length(self) -> Meters { @span.to }
+
+// Returns the index of the reach that covers a meter of the canal.
+pub fn Canal.reach_at(self, meter: Int) -> Int {
+  require @span.has(meter)
+
+  @reaches.partition_point(reach => reach.span.to <= meter)
+}
+
+// `place` is a distance from the start of the canal.
+pub fn Reach.crossing_at(self, place: F64) -> Crossing {
+  part = (place - F64(@span.from)) / F64(@span.size())
+  Crossing { left: @start.left.mix(@end.left, part), right: @start.right.mix(@end.right, part) }
+}
+
+// The heading of a boat that's bound for the canal's end.
+pub fn Reach.course(self) -> Point {
+  (@end.middle() - @start.middle()).normalize() else panic("sections are a meter apart")
+}
+
+// Returns the meter of the canal that a point on one of this reach's banks belongs to.
+pub fn Reach.meter_at(self, bank: Bank, point: Point) -> Int {
+  (from, to) = match bank {
+    :left => (@start.left, @end.left)
+    :right => (@start.right, @end.right)
+  }
+
+  part = (point - from).dot(to - from) / (to - from).length_squared()
+
+  // A point in a corner belongs to this reach, whichever way it was rounded.
+  @span.from + (part * F64(@span.size())).floor().to_int_clamped(0, @span.size() - 1)
+}

@@ -1,0 +1,30 @@
+import ./samples { corner, section }
+
+test "places are measured along the middle, and a reach has the average depth of its ends" {
+  bent = corner()
+  expect bent.length() == 200
+  expect bent.reaches.map(reach => (reach.span.from, reach.depth)) == [(0, 2.5), (100, 4.0)]
+  expect [0, 99, 100, 199].map(meter => bent.reach_at(meter)) == [0, 0, 1, 1]
+  expect bent.reaches[1].course() == vec2(0.0, 1.0)
+  expect bent.reaches[1].crossing_at(150.0).middle() == vec2(100.0, 50.0)
+}
+
+test "the short and the long bank of a bend cover the same meters" {
+  reach = corner().reaches[0]
+  expect reach.meter_at(:left, vec2(45.1, 10.0)) == 50
+  expect reach.meter_at(:right, vec2(55.1, -10.0)) == 50
+  expect reach.meter_at(:right, vec2(110.0, -10.0)) == 99
+}
+
+test "rounding doesn't add up over many sections" {
+  expect Canal(List.filled_by(101, i => section(F64(i) * 1.4))).length() == 140
+}
+
+test "an outline that isn't a canal is refused" {
+  expect Canal([]) fails :too_few_sections
+  expect Canal([section(0.0)]) fails :too_few_sections
+  expect Canal([section(0.0), section(9.0), section(9.6)]) fails :too_close(2)
+  expect Canal([section(50.0), section(0.0)]) fails :not_convex(1)
+  expect Canal([section(0.0), section(50.0), section(20.0)]) fails :not_convex(2)
+  expect Canal([section(0.0), section(1_000_001.0)]) fails :too_long
+}

@@ -1,0 +1,18 @@
+// Small canals for the tests of every module.
+import ./canal { Canal, Section }
+
+// A section of a canal that's 20 m wide and runs along the x axis.
+pub fn section(x: F64, depth: F64 = 3.0) -> Section {
+  Section { left: [x, 10.0], right: [x, -10.0], depth_m: depth }
+}
+
+pub fn straight(length: F64) -> Canal { Canal([section(0.0), section(length)]) }
+
+// Runs 100 m east, and then 100 m north.
+pub fn corner() -> Canal {
+  Canal([
+    section(0.0, 2.0),
+    Section { left: [90.0, 10.0], right: [110.0, -10.0], depth_m: 3.0 },
+    Section { left: [90.0, 100.0], right: [110.0, 100.0], depth_m: 5.0 },
+  ])
+}
