@@ -1,5 +1,7 @@
 // Small canals for the tests of every module.
 import ./canal { Canal, Section }
+import ./piers { Pier }
+import ./units { Height, Meters, Name }
 
 // A section of a canal that's 20 m wide and runs along the x axis.
 pub fn section(x: F64, depth: F64 = 3.0) -> Section {
@@ -15,4 +17,9 @@ pub fn corner() -> Canal {
     Section { left: [90.0, 10.0], right: [110.0, -10.0], depth_m: 3.0 },
     Section { left: [90.0, 100.0], right: [110.0, 100.0], depth_m: 5.0 },
   ])
+}
+
+// A pier on the left bank that's 20 m long.
+pub fn pier(name: Name, middle: Meters, limit_cm: Height = 15) -> Pier {
+  Pier { name, bank: :left, from_m: middle - 10, to_m: middle + 10, limit_cm }
 }

@@ -21,3 +21,5 @@ pub fn Span.overlap(self, other: Span) -> Span? {
   to = min(@to, other.to)
   if from < to { Span { from, to } } else { none }
 }
+
+pub type Name = Text where not it.is_blank(), "can't be blank"

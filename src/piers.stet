@@ -1,0 +1,83 @@
+// Piers, and the wave energy that passes through the water in front of them.
+import json { Json }
+import ./canal { Bank, Canal, Crossing, outline_between }
+import ./geometry { Quad }
+import ./packet { Packet }
+import ./units { Height, Meters, Name, Span }
+
+pub type BerthWidth = F64 where 1.0 <= it <= 100.0, "must be 1 to 100"
+
+pub data Pier {
+  name: Name,
+  bank: Bank,
+  from_m: Meters,
+  to_m: Meters,
+  limit_cm: Height,
+  width_m: BerthWidth = 4.0,
+} where from_m < to_m, "must have from_m before to_m"
+
+pub Pier is Json
+
+pub fn Pier.span(self) -> Span { Span { from: @from_m, to: @to_m } }
+
+// Where a boat stops.
+pub fn Pier.middle(self) -> Meters { (@from_m + @to_m) / 2 }
+
+// The part of a pier's berth that lies in one reach.
+data Patch { pier: Int, outline: Quad }
+
+// A berth is the strip of water along a pier, where its waves are measured.
+pub type Berths { by_reach: List<List<Patch>>, areas: List<F64> }
+
+pub data FlatBerth { pier: Int }
+
+// The wave energy in one berth. For each second since the boat's departure, it has the mean joules
+// in a square meter, and a calm second has no entry.
+pub type Exposure = Map<Int, F64>
+
+// Narrows a line across the canal to a berth's width, or to half of a canal that's narrow.
+fn Pier.narrow(self, across: Crossing) -> Crossing {
+  part = min(@width_m / (across.right - across.left).length(), 0.5)
+  match @bank {
+    :left => Crossing { ..across, right: across.left.mix(across.right, part) }
+    :right => Crossing { ..across, left: across.right.mix(across.left, part) }
+  }
+}
+
+pub fn Berths.new(canal: Canal, piers: [Pier]) -> Berths {
+  var by_reach = List.filled(canal.reaches.size, List<Patch>())
+  var areas = List.filled(piers.size, 0.0)
+  for index, pier in piers {
+    for at in canal.reach_at(pier.from_m)..=canal.reach_at(pier.to_m - 1) {
+      reach = canal.reaches[at]
+      span = reach.span.overlap(pier.span()) else panic("this reach covers a meter of the pier")
+      start = pier.narrow(reach.crossing_at(F64(span.from)))
+      end = pier.narrow(reach.crossing_at(F64(span.to)))
+      outline = outline_between(start, end) else fail FlatBerth { pier: index }
+      areas[index] += outline.area
+      by_reach[at].push(Patch { pier: index, outline })
+    }
+  }
+
+  Berths { by_reach, areas }
+}
+
+// For each second that a packet's next move spends in a berth, calls `add` with the pier, the
+// second and what the packet adds to that berth's exposure.
+pub fn Berths.measure(self, packet: Packet, distance: F64, lifetime: F64, add: fn(Int, Int, F64)) {
+  for patch in @by_reach[packet.reach] {
+    (near, far) = patch.outline.clip(packet.position, packet.heading, distance) else continue
+    enters = packet.time + near / packet.wave.group_speed
+    leaves = packet.time + far / packet.wave.group_speed
+    for second in second_of(enters)..=second_of(leaves) {
+      from = max(enters, F64(second))
+      to = min(leaves, F64(second + 1))
+      joules = F64(packet.energy) / 1e6 * ((packet.time - (from + to) / 2.0) / lifetime).exp()
+      add(patch.pier, second, joules * (to - from) / @areas[patch.pier])
+    }
+  }
+}
+
+fn second_of(time: F64) -> Int {
+  time.floor().to_int() else panic("a packet's time is finite")
+}

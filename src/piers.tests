@@ -1,0 +1,36 @@
+import vectors { vec2 }
+import ./samples { pier, section, straight }
+import ./waves { Wave }
+
+// What a packet of 80 J adds as it heads north from the middle of the canal, at 2 m/s.
+fn crossing(berths: Berths, x: F64, lifetime: F64) -> List<(Int, Int, F64)> {
+  wave = Wave { frequency: 2.0, phase_speed: 4.0, group_speed: 2.0 }
+  packet = Packet(0, vec2(x, 0.0), vec2(0.0, 1.0), wave, 0.5, 80_000_000)
+  var added = List<(Int, Int, F64)>()
+  berths.measure(packet, 10.0, lifetime, (index, second, density) => {
+    added.push((index, second, density.round_to(3)))
+  })
+
+  added
+}
+
+test "a berth has the same area however many reaches it lies in" {
+  divided = Canal([0.0, 45.0, 52.0, 100.0].map(x => section(x)))
+  expect Berths(divided, [pier("A", 50)]).areas[0].is_near(80.0, 1e-9)
+  expect Berths(straight(100.0), [pier("A", 50)]).areas[0].is_near(80.0, 1e-9)
+}
+
+test "a berth never reaches past the middle of the canal" {
+  wide = Pier { ..pier("A", 50), width_m: 50.0 }
+  expect Berths(straight(100.0), [wide]).areas[0].is_near(200.0, 1e-9)
+}
+
+test "a packet's energy is shared among the seconds that it spends in the berth" {
+  berths = Berths(straight(100.0), [Pier { ..pier("Across", 50), bank: :right }, pier("A", 50)])
+  expect crossing(berths, 50.0, 1e15) == [(1, 3, 0.5), (1, 4, 1.0), (1, 5, 0.5)]
+  expect crossing(berths, 61.0, 1e15) == []
+}
+
+test "a packet fades on its way to the berth" {
+  expect crossing(Berths(straight(100.0), [pier("A", 50)]), 50.0, 4.0)[1] == (0, 4, 0.368)
+}
