@@ -22,4 +22,13 @@ pub fn Span.overlap(self, other: Span) -> Span? {
   if from < to { Span { from, to } } else { none }
 }
 
+// The spans from each cut to the next, in order. The cuts may be in any order, and may repeat.
+pub fn Span.between(take cuts: List<Meters>) -> List<Span> {
+  cuts.sort()
+  cuts.dedup()
+  var spans = List<Span>()
+  for i in 1..cuts.size { spans.push(Span { from: cuts[i - 1], to: cuts[i] }) }
+  spans
+}
+
 pub type Name = Text where not it.is_blank(), "can't be blank"

@@ -1,0 +1,26 @@
+// What can be done to calm a canal: slow zones, and wall sections that absorb waves.
+import json { Json }
+import ./canal { Bank }
+import ./units { Meters, Span, Speed }
+
+// A speed limit for boats in both directions.
+pub data SlowZone { from_m: Meters, to_m: Meters, speed_kmh: Speed }
+  where from_m < to_m, "must have from_m before to_m"
+
+pub data BankSection { bank: Bank, from_m: Meters, to_m: Meters }
+  where from_m < to_m, "must have from_m before to_m"
+
+pub data Plan { slow_zones: List<SlowZone> = [], absorbing_walls: List<BankSection> = [] }
+
+pub SlowZone is Json
+pub BankSection is Json
+pub Plan is Json
+
+pub fn SlowZone.span(self) -> Span { Span { from: @from_m, to: @to_m } }
+pub fn BankSection.span(self) -> Span { Span { from: @from_m, to: @to_m } }
+
+pub fn BankSection.overlaps(self, other: BankSection) -> Bool {
+  @bank == other.bank and @span().overlap(other.span()) is not none
+}
+
+pub fn Plan.wall_length(self) -> Int { @absorbing_walls.sum(wall => wall.span().size()) }

@@ -1,0 +1,112 @@
+// The boats' services, and how a trip goes under a set of slow zones.
+import json { Json }
+import ./plan { SlowZone }
+import ./units { Height, Meters, Name, Span, Speed }
+import ./wake_table { WakeTable, height_at, is_measured }
+
+// Times within a trip are whole microseconds, so that delays add up exactly.
+pub const micros_per_second = 1_000_000
+
+// An outbound boat runs from the canal's first section to its last.
+pub type Direction = outbound | inbound
+pub Direction is Json
+
+pub type BoardingSeconds = Int where 1 <= it <= 3600
+
+pub data Stop { pier: Int, at: Meters }
+
+// Trips that differ only in when they leave. Departures are in seconds since midnight.
+pub data Service {
+  name: Name,
+  wakes: WakeTable,
+  direction: Direction,
+  speed: Speed,
+  stops: List<Stop>,
+  boarding_seconds: BoardingSeconds,
+  departures: List<Int>,
+}
+
+// A part of a trip at one speed. `starts` is when the boat enters it.
+pub data Leg { span: Span, speed: Speed, height: Height, starts: Int }
+
+// The first and last second in which a boat stands at a pier, counted from its departure.
+pub data Boarding { pier: Int, first: Int, last: Int }
+
+pub data Trip { legs: List<Leg>, boardings: List<Boarding>, duration: Int }
+
+pub data UnmeasuredSpeed { service: Name, speed: Speed, slowest: Speed, fastest: Speed }
+
+// The microseconds that a meter takes.
+pub fn pace(speed: Speed) -> Int { 360_000_000 / speed.units }
+
+pub fn Service.height_at(self, speed: Speed) -> Height {
+  claim succeeds == is_measured(@wakes, speed)
+
+  height_at(@wakes, speed) else fail UnmeasuredSpeed {
+    service: @name,
+    speed,
+    slowest: @wakes[0].speed_kmh,
+    fastest: @wakes[@wakes.size - 1].speed_kmh,
+  }
+}
+
+fn Service.speed_at(self, meter: Int, zones: [SlowZone]) -> Speed {
+  zone = zones.first_where(zone => zone.span().has(meter)) else return @speed
+  min(@speed, zone.speed_kmh)
+}
+
+// The microseconds that a zone adds to each trip.
+pub fn Service.delay(self, zone: SlowZone) -> Int {
+  zone.span().size() * (pace(min(@speed, zone.speed_kmh)) - pace(@speed))
+}
+
+// Cuts the canal wherever a boat stops or may change speed, and lists the parts in its order.
+fn Service.parts(self, length: Meters, zones: [SlowZone]) -> List<Span> {
+  var cuts: List<Meters> = [0, length]
+  for stop in @stops { cuts.push(stop.at) }
+  for zone in zones { cuts.extend([zone.from_m, zone.to_m]) }
+  spans = Span.between(cuts)
+  if @direction is :outbound { spans } else { spans.reversed() }
+}
+
+// The zones must lie in the canal, and not overlap.
+pub fn Service.trip(self, length: Meters, zones: [SlowZone]) -> Trip {
+  // No part of a trip is run at a speed outside the table, or given a height that isn't the
+  // table's.
+  claim if succeeds {
+    every leg in result.legs {
+      is_measured(@wakes, leg.speed) and height_at(@wakes, leg.speed) == leg.height
+    }
+  }
+
+  var trip = Trip { legs: [], boardings: [], duration: 0 }
+  @board(if @direction is :outbound { 0 } else { length }, edit trip)
+  for span in @parts(length, zones) {
+    speed = @speed_at(span.from, zones)
+    trip.legs.push(Leg { span, speed, height: @height_at(speed), starts: trip.duration })
+    trip.duration += span.size() * pace(speed)
+    @board(if @direction is :outbound { span.to } else { span.from }, edit trip)
+  }
+
+  trip
+}
+
+// Stops at each of the service's piers that's at this place.
+fn Service.board(self, place: Meters, edit trip: Trip) {
+  for stop in @stops {
+    if stop.at != place { continue }
+    first = trip.duration / micros_per_second
+    trip.duration += @boarding_seconds * micros_per_second
+    trip.boardings.push(Boarding {
+      pier: stop.pier,
+      first,
+      last: trip.duration / micros_per_second,
+    })
+  }
+}
+
+// The seconds from its departure until a boat is halfway through one meter of this leg.
+pub fn Leg.time_at(self, meter: Int, direction: Direction) -> F64 {
+  done = if direction is :outbound { meter - @span.from } else { @span.to - 1 - meter }
+  (F64(@starts) + (F64(done) + 0.5) * F64(pace(@speed))) / F64(micros_per_second)
+}
