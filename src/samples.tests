@@ -1,6 +1,7 @@
 // Small canals for the tests of every module.
 import ./canal { Canal, Section }
 import ./piers { Pier }
+import ./survey { Survey }
 import ./units { Height, Meters, Name }
 
 // A section of a canal that's 20 m wide and runs along the x axis.
@@ -22,4 +23,15 @@ pub fn corner() -> Canal {
 // A pier on the left bank that's 20 m long.
 pub fn pier(name: Name, middle: Meters, limit_cm: Height = 15) -> Pier {
   Pier { name, bank: :left, from_m: middle - 10, to_m: middle + 10, limit_cm }
+}
+
+// Two boats that pass each other in 300 m of canal.
+pub const small_json: Str = embed "../test/small.json"
+
+pub fn small() -> Survey { Survey.read(small_json) }
+
+// The small survey, with one piece of its text changed.
+pub fn small_with(before: Str, after: Str) -> Survey {
+  expect small_json.contains(before)
+  Survey.read(small_json.replace(before, after))
 }

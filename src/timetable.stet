@@ -1,7 +1,7 @@
 // The boats' services, and how a trip goes under a set of slow zones.
 import json { Json }
 import ./plan { SlowZone }
-import ./units { Height, Meters, Name, Span, Speed }
+import ./units { Height, Meters, Name, Span, Speed, speed_text }
 import ./wake_table { WakeTable, height_at, is_measured }
 
 // Times within a trip are whole microseconds, so that delays add up exactly.
@@ -35,6 +35,11 @@ pub data Boarding { pier: Int, first: Int, last: Int }
 pub data Trip { legs: List<Leg>, boardings: List<Boarding>, duration: Int }
 
 pub data UnmeasuredSpeed { service: Name, speed: Speed, slowest: Speed, fastest: Speed }
+
+pub fn UnmeasuredSpeed.message(self) -> Text {
+  "service \"{@service}\" would run at {speed_text(@speed)}, but its boat's wake was measured "
+    + "from {speed_text(@slowest)} to {speed_text(@fastest)}"
+}
 
 // The microseconds that a meter takes.
 pub fn pace(speed: Speed) -> Int { 360_000_000 / speed.units }

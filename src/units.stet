@@ -4,6 +4,8 @@
 // In km/h.
 pub type Speed = Decimal(2) where 1 <= it <= 200
 
+pub fn speed_text(speed: Speed) -> Text { "{speed.text().without_trailing_zeros()} km/h" }
+
 // From crest to trough, in centimeters.
 pub type Height = Decimal(1) where 0 <= it <= 500
 
