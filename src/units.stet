@@ -24,6 +24,11 @@ pub fn Span.overlap(self, other: Span) -> Span? {
   if from < to { Span { from, to } } else { none }
 }
 
+// The shortest span that covers both.
+pub fn Span.joined(self, other: Span) -> Span {
+  Span { from: min(@from, other.from), to: max(@to, other.to) }
+}
+
 // The spans from each cut to the next, in order. The cuts may be in any order, and may repeat.
 pub fn Span.between(take cuts: List<Meters>) -> List<Span> {
   cuts.sort()

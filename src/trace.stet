@@ -1,0 +1,81 @@
+// Releases the packets of one trip, and follows each to its end. Every trip of a service makes the
+// same waves, so one trace stands for them all.
+import vectors { vec2 }
+import ./packet { Ending, Packet, Water }
+import ./piers { Exposure }
+import ./survey { Survey }
+import ./timetable { Direction, Leg, Trip }
+import ./units { Span }
+import ./waves { wake }
+
+pub data Trace {
+  trip: Trip,
+  released: Size,
+
+  // One for each packet that was released.
+  endings: List<Ending>,
+
+  // One for each pier.
+  exposures: List<Exposure>,
+
+  // For each pier, the part of the canal whose packets reached it.
+  sources: List<Span?>,
+}
+
+// A packet, and the meter of the canal at which the boat shed it.
+data Release { meter: Int, packet: Packet }
+
+// Only the packets that are shed in `part` of the canal are released.
+pub fn Trace.new(
+  survey: Survey,
+  water: Water,
+  take trip: Trip,
+  direction: Direction,
+  part: Span,
+) -> Trace {
+  claim result.endings.size == result.released
+
+  var releases = List<Release>()
+  for leg in trip.legs {
+    if leg.span.overlap(part) is some(span) { shed(survey, leg, direction, span, edit releases) }
+  }
+
+  var exposures = List.filled(survey.piers.size, Exposure())
+  var sources = List<Span?>.filled(survey.piers.size, none)
+  endings = releases.map(release => {
+    var packet = copy release.packet
+    origin = Span { from: release.meter, to: release.meter + 1 }
+    packet.follow(water, (state, distance) => {
+      survey.berths.measure(state, distance, water.lifetime, (pier, second, density) => {
+        exposures[pier].get_or_insert(second, 0.0) += density
+        sources[pier] = origin.joined(sources[pier] else origin)
+      })
+    })
+  })
+
+  Trace { trip, released: releases.size, endings, exposures, sources }
+}
+
+// In each meter, a boat sheds one packet to each side. The waves of its wake take turns.
+fn shed(survey: Survey, leg: Leg, direction: Direction, span: Span, edit releases: List<Release>) {
+  for index in survey.canal.reach_at(span.from)..=survey.canal.reach_at(span.to - 1) {
+    reach = survey.canal.reaches[index]
+    meters = reach.span.overlap(span) else panic("this reach covers a meter of the span")
+    rays = wake(leg.speed, leg.height, reach.depth, F64(survey.wake_seconds))
+    ahead = if direction is :outbound { reach.course() } else { -reach.course() }
+    port = vec2(-ahead.y, ahead.x)
+    for meter in meters.from..meters.to {
+      ray = rays[meter % rays.size]
+      position = reach.crossing_at(F64(meter) + 0.5).middle()
+      time = leg.time_at(meter, direction)
+      forward = ahead.scale(ray.angle.cos())
+      outward = port.scale(ray.angle.sin())
+      for heading in [forward + outward, forward - outward] {
+        releases.push(Release {
+          meter,
+          packet: Packet(index, position, heading, ray.wave, time, ray.energy),
+        })
+      }
+    }
+  }
+}
