@@ -1,0 +1,95 @@
+// The waves at one pier through the whole timetable, and whether they let people board.
+import ./survey { Survey }
+import ./trace { Trace }
+import ./units { Height }
+import ./waves { millimeters_for }
+
+// The first and last second of one boarding, counted from midnight.
+pub data Window { first: Int, last: Int }
+
+// `heights` has the wave height in millimeters for each second from midnight, until the last wave
+// has gone and the last boarding is over.
+pub data PierDay { limit: Height, heights: List<Int>, boardings: List<Window> }
+
+pub data Peak { millimeters: Int, second: Int }
+
+// `traces` has one trace for each of the survey's services.
+pub fn PierDay.new(survey: Survey, traces: [Trace], pier: Int) -> PierDay {
+  claim result.limit == survey.piers[pier].limit_cm
+
+  var densities = List<F64>(), boardings = List<Window>()
+  for i, service in survey.services {
+    (start, passing) = spread(traces[i], pier, survey.wake_seconds)
+    stops = traces[i].trip.boardings.filter(boarding => boarding.pier == pier)
+    for departure in service.departures {
+      densities.grow_to(departure + start + passing.size, 0.0)
+      for second, density in passing { densities[departure + start + second] += density }
+      for stop in stops {
+        boardings.push(Window { first: departure + stop.first, last: departure + stop.last })
+        densities.grow_to(departure + stop.last + 1, 0.0)
+      }
+    }
+  }
+
+  heights = densities.map(density => if density == 0.0 { 0 } else { millimeters_for(density) })
+  PierDay { limit: survey.piers[pier].limit_cm, heights, boardings }
+}
+
+// A packet marks the front of a train of waves, so its energy is spread over the seconds that
+// follow. Returns the first second with waves, and the energy density from then on.
+fn spread(trace: Trace, pier: Int, wake_seconds: Int) -> (Int, List<F64>) {
+  exposure = trace.exposures[pier]
+  start = exposure.keys().min() else return (0, [])
+  var densities = List<F64>()
+  for second, density in exposure {
+    densities.grow_to(second - start + wake_seconds, 0.0)
+    for later in 0..wake_seconds {
+      densities[second - start + later] += density / F64(wake_seconds)
+    }
+  }
+
+  (start, densities)
+}
+
+// No wave is over the limit in any second of any boarding.
+pub spec fn is_safe(day: PierDay) -> Bool {
+  every window in day.boardings {
+    every second in window.first..=window.last {
+      0 <= second < day.heights.size and day.heights[second] <= day.limit.units
+    }
+  }
+}
+
+pub fn PierDay.meets_limit(self) -> Bool {
+  claim result == is_safe(self)
+
+  peak = @boarding_peak() else return true
+  peak.millimeters <= @limit.units
+}
+
+// The highest wave during any boarding, or none if no boat stops here.
+pub fn PierDay.boarding_peak(self) -> Peak? {
+  claim every window in @boardings {
+    every second in window.first..=window.last {
+      0 <= second < @heights.size and result is some(peak) and @heights[second] <= peak.millimeters
+    }
+  }
+
+  claim if result is some(peak) {
+    @heights.get(peak.second) == peak.millimeters
+      and any window in @boardings { window.first <= peak.second <= window.last }
+  }
+
+  var highest: Peak? = none
+  for window in @boardings {
+    for second in window.first..=window.last {
+      if highest is some(peak) and peak.millimeters >= @heights[second] { continue }
+      highest = Peak { millimeters: @heights[second], second }
+    }
+  }
+
+  highest
+}
+
+// The highest wave at any time, in millimeters.
+pub fn PierDay.highest(self) -> Int { @heights.max() else 0 }

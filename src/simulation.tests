@@ -1,0 +1,60 @@
+import ./plan { BankSection, SlowZone }
+import ./samples { small }
+
+// A straight canal with a short pier, where a boat with a 20 cm wake passes at each departure.
+fn flume(reflection: Str, departures: Str, speed: Int = 12) -> PierDay {
+  survey = Survey.read("""
+    \{
+      "sections": [
+        \{"left": [0, 10], "right": [0, -10], "depth_m": 3},
+        \{"left": [400, 10], "right": [400, -10], "depth_m": 3}
+      ],
+      "piers": [\{"name": "A", "bank": "left", "from_m": 300, "to_m": 306, "limit_cm": 9}],
+      "boats": [\{"name": "B", "wakes": [\{"speed_kmh": {speed}, "height_cm": 20}]}],
+      "services": [\{
+        "name": "S", "boat": "B", "direction": "outbound", "speed_kmh": {speed},
+        "stops": [], "boarding_s": 30, "departures": [{departures}]
+      }],
+      "wall_reflection": {reflection}, "absorber_reflection": 0, "half_life_s": 600, "wake_s": 20
+    }
+    """)
+  simulate(survey, Plan {}).days[0]
+}
+
+test "with no reflections, a pier gets the height that was measured" {
+  expect 195 <= flume("0", `"00:00"`, each(6, 12, 20, 30)).highest() <= 200
+}
+
+test "two boats together make twice the energy, and two that are far apart don't" {
+  one = flume("0.5", `"00:00"`).highest()
+  expect F64(flume("0.5", `"00:00", "00:00"`).highest()).is_near(F64(one) * F64.sqrt(2.0), 1.5)
+  expect flume("0.5", `"23:59", "00:00"`).highest() == one
+}
+
+test "concrete walls keep a pier rocking after the boat has gone" {
+  // The boat passes the pier after 91 s.
+  expect flume("0", `"00:00"`).heights.size < 125
+  concrete = flume("0.8", `"00:00"`)
+  expect concrete.heights[150] > 100 and concrete.heights[..90].all(height => height == 0)
+}
+
+test "a slow zone and an absorbing wall each calm a pier" {
+  survey = small()
+  before = simulate(survey, Plan {})
+  expect not before.meets_limits()
+
+  slow = Plan { slow_zones: [SlowZone { from_m: 0, to_m: 301, speed_kmh: 8 }] }
+  expect simulate(survey, slow).meets_limits()
+
+  lined = Plan { absorbing_walls: [BankSection { bank: :left, from_m: 0, to_m: 100 }] }
+  after = simulate(survey, lined).days[0]
+  expect after.highest() < before.days[0].highest()
+  for second, height in after.heights { expect height <= before.days[0].heights[second] }
+}
+
+test "boarding is at each departure plus the time to the pier, with the plan's delays" {
+  plan = Plan { slow_zones: [SlowZone { from_m: 100, to_m: 150, speed_kmh: 9 }] }
+  temple = simulate(small(), plan).days[1]
+  expect temple.boardings.map(window => (window.first - 7 * 3600, window.last - 7 * 3600))
+    == [(86, 116), (206, 236), (85, 105)]
+}
