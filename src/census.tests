@@ -1,0 +1,39 @@
+import ./plan { Plan }
+import ./samples { small, small_with }
+import ./simulation
+import ./survey { Survey }
+
+fn census_of(survey: Survey) -> Census {
+  Census(survey.services, simulation.simulate(survey, Plan {}).traces)
+}
+
+test "a packet is traveling until the moment that it ends" {
+  var census = Census {}
+  census.add_trip(
+    [
+      Ending { fate: :faded, time: 10.0 },
+      Ending { fate: :gone, time: 9.0 },
+      Ending { fate: :gone, time: 0.0 },
+      Ending { fate: :gone, time: 10.001 },
+    ],
+    10.0,
+  )
+
+  expect census == Census { released: 4, traveling: 1, faded: 1, gone: 2 }
+}
+
+test "the count is taken when the last boat leaves, and covers every trip" {
+  survey = small()
+  expect closing_time(survey.services, simulation.simulate(survey, Plan {}).traces)
+    .is_near(7.0 * 3600.0 + 120.0 + 60.2 + 60.0, 1e-6)
+
+  census = census_of(survey)
+  expect census.released == 3 * 2 * 301
+  expect census.traveling > 0 and census.faded > 0 and census.gone > 0
+}
+
+test "a boat with no wake releases packets that have already faded" {
+  var survey = small_with(`"height_cm": 30`, `"height_cm": 0`)
+  survey.services.truncate(1)
+  expect census_of(survey) == Census { released: 2 * 2 * 301, faded: 2 * 2 * 301 }
+}
