@@ -93,3 +93,17 @@ pub fn PierDay.boarding_peak(self) -> Peak? {
 
 // The highest wave at any time, in millimeters.
 pub fn PierDay.highest(self) -> Int { @heights.max() else 0 }
+
+// How far the pier is from meeting its limit. It's the energy above the limit, added up over every
+// second of boarding, so it falls with a change that helps only some boats.
+pub fn PierDay.excess(self) -> F64 {
+  limit = F64(@limit.units)
+  var total = 0.0
+  for window in @boardings {
+    for height in @heights[window.first..window.last + 1] {
+      total += max(F64(height) * F64(height) - limit * limit, 0.0)
+    }
+  }
+
+  total
+}

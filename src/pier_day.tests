@@ -13,3 +13,6 @@ test "the first and last seconds of every boarding count" {
   late = day([Window { first: 5, last: 5 }, Window { first: 2, last: 4 }])
   expect not late.meets_limit() and late.boarding_peak() == Peak { millimeters: 11, second: 4 }
 }
+
+expect day([Window { first: 1, last: 3 }]).excess() == 0.0
+expect day([Window { first: 1, last: 4 }]).excess() == 21.0

@@ -19,8 +19,14 @@ pub fn simulate(survey: Survey, plan: Plan) -> Simulation {
   Simulation { traces, days }
 }
 
+// One pier's day, with only the packets that are shed in one part of the canal. It's much quicker
+// than a whole simulation, and may only leave waves out.
+pub fn simulate_pier(survey: Survey, plan: Plan, pier: Int, part: Span) -> PierDay {
+  PierDay(survey, trace_services(survey, plan, part), pier)
+}
+
 // Traces the packets that each service sheds in one part of the canal.
-pub fn trace_services(survey: Survey, plan: Plan, part: Span) -> List<Trace> {
+fn trace_services(survey: Survey, plan: Plan, part: Span) -> List<Trace> {
   water = Water { canal: survey.canal, banks: survey.banks(plan), lifetime: survey.lifetime }
   parallel.map(survey.services, service => {
     trip = service.trip(survey.canal.length(), plan.slow_zones) catch _ {
@@ -35,4 +41,14 @@ pub fn Simulation.meets_limits(self) -> Bool {
   claim result == every day in @days { is_safe(day) }
 
   @days.all(day => day.meets_limit())
+}
+
+// The part of the canal whose packets reached a pier, or none if no wave did.
+pub fn Simulation.sources(self, pier: Int) -> Span? {
+  var all: Span? = none
+  for trace in @traces {
+    if trace.sources[pier] is some(span) { all = span.joined(all else span) }
+  }
+
+  all
 }

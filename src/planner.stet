@@ -1,0 +1,117 @@
+// Searches for a cheap plan that meets every pier's limit. The search is greedy, so it may miss a
+// cheaper plan, but it doesn't have to be trusted: a whole simulation has the last word.
+import parallel
+import ./layout { Change, Layout, usable_limits }
+import ./pier_day { is_safe }
+import ./plan { Plan }
+import ./simulation { simulate, simulate_pier }
+import ./survey { Survey }
+import ./timetable { micros_per_second }
+import ./units { Meters, Span, Speed }
+
+pub type Length = Meters where it >= 1
+
+pub data Preferences {
+  // Zones and walls begin and end at multiples of this.
+  step: Length = 50,
+
+  // The most absorbing wall that may be built.
+  max_wall: Meters? = none,
+
+  // The length of wall that's worth building to save a minute on the average trip.
+  wall_per_minute: Length = 200,
+}
+
+// `closest` is where the search ended, and doesn't meet the limits.
+pub data NoPlan { closest: Plan }
+
+data Search { survey: read Survey, preferences: Preferences, limits: List<Speed> }
+
+pub fn propose(survey: Survey, preferences: Preferences) -> Plan {
+  // No wave is over any pier's limit in any second of boarding, with the plan's own delays.
+  claim if succeeds {
+    every day in simulate(survey, result).days { is_safe(day) }
+  }
+
+  claim if succeeds and preferences.max_wall is some(most) { result.wall_length() <= most }
+
+  search = Search { survey, preferences, limits: usable_limits(survey) }
+  plan = search.best_layout().plan()
+  if not search.can_build(plan) { panic("the search only adds walls that can be built") }
+  if not simulate(survey, plan).meets_limits() { fail NoPlan { closest: plan } }
+  plan
+}
+
+fn Search.best_layout(self) -> Layout { @calmed(Layout(@survey, @preferences.step)) }
+
+fn Search.can_build(self, plan: Plan) -> Bool {
+  most = @preferences.max_wall else return true
+  plan.wall_length() <= most
+}
+
+// In minutes on the average trip, with walls counted at their worth.
+fn Search.cost(self, plan: Plan) -> F64 {
+  var micros = 0.0
+  for service in @survey.services {
+    micros += F64(service.departures.size) * F64(plan.slow_zones.sum(zone => service.delay(zone)))
+  }
+
+  trips = @survey.services.sum(service => service.departures.size)
+  micros / F64(trips * 60 * micros_per_second)
+    + F64(plan.wall_length()) / F64(@preferences.wall_per_minute)
+}
+
+// Adds measures until the limits are met, or nothing helps. The piers take turns, so that the first
+// doesn't use up all the wall. This ends, since a change only lowers a limit or lines a panel.
+fn Search.calmed(self, take layout: Layout) -> Layout {
+  loop {
+    simulation = simulate(@survey, layout.plan())
+    var is_stuck = true
+    for pier, day in simulation.days {
+      if day.meets_limit() { continue }
+      sources = simulation.sources(pier) else panic("waves over a limit come from somewhere")
+      layout = layout.changed(@best_change(layout, pier, sources) else continue)
+      is_stuck = false
+    }
+
+    if is_stuck { return layout }
+  }
+}
+
+// The change that calms a pier most for its cost, or none if nothing calms it.
+fn Search.best_change(self, layout: Layout, pier: Int, sources: Span) -> Change? {
+  current = layout.plan()
+  cost = @cost(current)
+  excess = simulate_pier(@survey, current, pier, sources).excess()
+  changes = @measures(layout, sources)
+  values = parallel.map(changes, change => {
+    plan = layout.changed(change).plan()
+    if not @can_build(plan) { return 0.0 }
+    gain = excess - simulate_pier(@survey, plan, pier, sources).excess()
+    if gain > 0.0 { gain / (@cost(plan) - cost) } else { 0.0 }
+  })
+
+  best = try values.find_max_by(value => value)
+  if values[best] > 0.0 { changes[best] } else { none }
+}
+
+// The measures that could be added in a part of the canal.
+fn Search.measures(self, layout: Layout, part: Span) -> List<Change> {
+  var changes = List<Change>()
+  stretches = layout.stretches.filter(stretch => stretch.span.overlap(part) is not none)
+  for speed in @limits {
+    faster = stretches.filter(stretch => stretch.is_faster_than(speed))
+    for stretch in faster { changes.push(:slow(stretch.span, speed)) }
+
+    // Slowing one stretch can move a wake into someone's boarding, where slowing them all helps.
+    if faster.size > 1 { changes.push(:slow(part, speed)) }
+  }
+
+  for i, panel in layout.panels {
+    if not panel.is_lined and panel.section.span().overlap(part) is not none {
+      changes.push(:set_lining(i, true))
+    }
+  }
+
+  changes
+}
