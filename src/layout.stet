@@ -68,6 +68,29 @@ pub fn Layout.changed(take self, change: Change) -> Layout {
   self
 }
 
+// Whether a change lifts or raises a limit, or takes a lining away.
+pub fn Layout.is_eased_by(self, change: Change) -> Bool {
+  match change {
+    :slow(_, _) => false
+    :set_limit(stretch, none) => @stretches[stretch].limit is not none
+    :set_limit(stretch, some(speed)) => @stretches[stretch].limit is some(limit) and limit < speed
+    :set_lining(panel, is_lined) => @panels[panel].is_lined and not is_lined
+  }
+}
+
+pub fn Layout.span_of(self, change: Change) -> Span {
+  match change {
+    :slow(span, _) => span
+    :set_limit(stretch, _) => @stretches[stretch].span
+    :set_lining(panel, _) => @panels[panel].section.span()
+  }
+}
+
+pub fn Layout.fully_lined(take self) -> Layout {
+  for edit panel in @panels { panel.is_lined = true }
+  self
+}
+
 // Joins neighbors that have the same limit into one zone, and lined neighbors into one wall.
 pub fn Layout.plan(self) -> Plan {
   var plan = Plan {}

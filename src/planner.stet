@@ -42,7 +42,24 @@ pub fn propose(survey: Survey, preferences: Preferences) -> Plan {
   plan
 }
 
-fn Search.best_layout(self) -> Layout { @calmed(Layout(@survey, @preferences.step)) }
+fn Search.best_layout(self) -> Layout {
+  untouched = Layout(@survey, @preferences.step)
+  first = @calmed(untouched)
+  if @works(first) { return @trimmed(first) }
+
+  // The search may have spent its wall where slowing would have done, or slowed past a speed that
+  // was calmer. So start again with one limit everywhere.
+  for speed in @limits {
+    slowed = untouched.changed(:slow(@survey.canal.span, speed))
+    if not @works(slowed.fully_lined()) { continue }
+    second = @calmed(slowed)
+    if @works(second) { return @trimmed(second) }
+  }
+
+  first
+}
+
+fn Search.works(self, layout: Layout) -> Bool { simulate(@survey, layout.plan()).meets_limits() }
 
 fn Search.can_build(self, plan: Plan) -> Bool {
   most = @preferences.max_wall else return true
@@ -114,4 +131,54 @@ fn Search.measures(self, layout: Layout, part: Span) -> List<Change> {
   }
 
   changes
+}
+
+// Takes back what the limits can do without, the dearest first, until nothing more can go. Later
+// measures often make earlier ones needless.
+fn Search.trimmed(self, take layout: Layout) -> Layout {
+  loop {
+    simulation = simulate(@survey, layout.plan())
+    var is_changed = false
+    for change in @easings(layout).sorted_by(easing => @cost(layout.changed(easing).plan())) {
+      if not layout.is_eased_by(change) { continue }
+      eased = layout.changed(change)
+
+      // Most easings fail at the nearest pier, which is quick to try.
+      pier = @nearest_pier(layout.span_of(change))
+      if simulation.sources(pier) is some(sources)
+          and not simulate_pier(@survey, eased.plan(), pier, sources).meets_limit() {
+        continue
+      }
+
+      if @works(eased) {
+        layout = eased
+        is_changed = true
+      }
+    }
+
+    if not is_changed { return layout }
+  }
+}
+
+// Each way to lift or raise one stretch's limit, or to leave out one panel.
+fn Search.easings(self, layout: Layout) -> List<Change> {
+  var changes = List<Change>()
+  for i, stretch in layout.stretches {
+    limit = stretch.limit else continue
+    changes.push(:set_limit(i, none))
+    for speed in @limits {
+      if speed > limit { changes.push(:set_limit(i, speed)) }
+    }
+  }
+
+  for i, panel in layout.panels {
+    if panel.is_lined { changes.push(:set_lining(i, false)) }
+  }
+
+  changes
+}
+
+fn Search.nearest_pier(self, span: Span) -> Int {
+  @survey.piers.find_min_by(pier => (2 * pier.middle() - span.from - span.to).abs())
+    else panic("only a canal with piers needs measures")
 }

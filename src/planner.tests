@@ -29,3 +29,45 @@ test "walls take the place of slow zones when minutes are dear" {
 test "no plan is proposed for a limit that's below the slowest wake" {
   expect propose(small_with(`"limit_cm": 18`, `"limit_cm": 1`), Preferences {}) fails NoPlan { .. }
 }
+
+fn search_of(survey: Survey, preferences: Preferences) -> Search {
+  Search { survey, preferences, limits: usable_limits(survey) }
+}
+
+test "no stretch or panel of a plan can be eased" {
+  survey = small()
+  search =
+    search_of(survey, Preferences { step: each(20, 50), wall_per_minute: each(1, 200, 2000) })
+  layout = search.best_layout()
+  expect search.works(layout)
+  for easing in search.easings(layout) { expect not search.works(layout.changed(easing)) }
+}
+
+test "the plan costs little more than the cheapest of all the layouts" {
+  survey = small()
+  search = search_of(survey, Preferences { step: 61, max_wall: 0 })
+  var cheapest = F64.infinity()
+  for choices in 0..3.pow(5) {
+    var layout = Layout(survey, 61)
+    for i in 0..5 {
+      layout.stretches[i].limit = search.limits.get(choices / 3.pow(i) % 3)
+    }
+
+    if search.works(layout) { cheapest = min(cheapest, search.cost(layout.plan())) }
+  }
+
+  expect cheapest <= search.cost(propose(survey, search.preferences)) <= 1.1 * cheapest
+}
+
+test "a boat isn't slowed to the speed at which its wake is worst" {
+  survey = small_with(`"height_cm": 15`, `"height_cm": 60`)
+  plan = propose(survey, Preferences { max_wall: 0 })
+  expect plan.slow_zones.size > 0 and plan.slow_zones.all(zone => zone.speed_kmh == 8)
+}
+
+test "a search that spent its wall too soon starts again" {
+  survey = small_with(`"limit_cm": 22`, `"limit_cm": 4.5`)
+  search = search_of(survey, Preferences { max_wall: 50, wall_per_minute: 100_000 })
+  expect not search.works(search.calmed(Layout(survey, 50)))
+  expect propose(survey, search.preferences).wall_length() == 50
+}
