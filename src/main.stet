@@ -1,22 +1,50 @@
-// The wakes command: it reads the files, runs a simulation, and prints the report.
+// The wakes command: it reads the files, runs a simulation or a search, and prints the report.
 import cli
 import io
+import json
 import system
 import ./plan { Plan }
+import ./planner { Length, Preferences, propose }
 import ./report
 import ./simulation { simulate }
 import ./survey { Refusal, Survey }
+import ./units { Meters }
 
 // Follows boat wakes between a canal's walls, and finds what calms its piers.
 type Command =
   | simulate(survey: cli.File, SimulateOptions)  // show the waves at each pier
+  | plan(survey: cli.File, PlanOptions)          // propose slow zones and absorbing walls
 
 data SimulateOptions {
   plan: cli.File?,  // with the slow zones and absorbing walls in this file
 }
 
+data PlanOptions {
+  out: cli.File?,     // also save the plan in this file
+  max_wall: Meters?,  // build at most this much absorbing wall
+  // the wall that's worth a minute a trip
+  wall_per_minute: Length = planner.default_wall_per_minute,
+  step: Length = planner.default_step,  // begin and end zones and walls at multiples of this
+}
+
 Command is cli.Cli
 SimulateOptions is cli.Cli { plan as "--plan PLAN" }
+
+PlanOptions is cli.Cli {
+  out as "--out PLAN",
+  max_wall as "--max-wall METERS",
+  wall_per_minute as "--wall-per-minute METERS",
+  step as "--step METERS"
+}
+
+// Only a plan that the planner has checked is ever saved or shown as a proposal.
+claim before save_plan(_, saved) {
+  any propose(_, _) returned proposed { proposed == saved }
+}
+
+claim before report.plan_report(_, shown) {
+  any propose(_, _) returned proposed { proposed == shown }
+}
 
 // The ways that a run can fail. Each one holds the message for the user.
 type Failure = bad_input(Text) | lost_output(Text)
@@ -43,9 +71,42 @@ fn run_simulate(survey_file: cli.File, options: SimulateOptions) -> u8 {
   if simulation.meets_limits() { 0 } else { 1 }
 }
 
+fn run_plan(survey_file: cli.File, options: PlanOptions) -> u8 {
+  survey = load(survey_file, source => Survey.read(source))
+  if options.out is some(out) {
+    is_survey = io.is_same_file(out.path(), survey_file.path()) catch e {
+      fail Failure.lost_output(e.unquoted())
+    }
+
+    if is_survey { fail Failure.bad_input("--out would overwrite the survey") }
+  }
+
+  preferences = Preferences {
+    step: options.step,
+    max_wall: options.max_wall,
+    wall_per_minute: options.wall_per_minute,
+  }
+
+  plan = propose(survey, preferences) catch e {
+    print(report.no_plan_report(survey, e.closest))
+    return 1
+  }
+
+  if options.out is some(out) { save_plan(out.path(), plan) }
+  print(report.plan_report(survey, plan))
+  0
+}
+
+fn save_plan(path: Path, plan: Plan) {
+  io.save(path, json.pretty(json.encode(plan)) + "\n") catch e {
+    fail Failure.lost_output("the plan wasn't saved: {e.unquoted()}")
+  }
+}
+
 fn run(command: Command) -> u8 {
   match command {
     :simulate(survey, options) => run_simulate(survey, options)
+    :plan(survey, options) => run_plan(survey, options)
   }
 }
 

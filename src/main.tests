@@ -1,5 +1,5 @@
 // These tests run the real main on a simulated machine.
-import server/scenarios { CommandResult, run_command, write_file }
+import server/scenarios { CommandResult, check_all_or_nothing, read_file, run_command, write_file }
 import ./samples { small_json }
 
 fn with_tool(scene: fn()) {
@@ -56,5 +56,85 @@ test "a missing file or a wrong command exits with 2" with scenarios {
       == CommandResult { exit_code: 2, stderr: "wakes: x: no such file or folder\n" }
     expect run_command("sail").exit_code == 2
     expect run_command("--help").stdout.contains("simulate")
+  })
+}
+
+test "plan shows its measures with their minutes, and saves a plan that simulate passes"
+    with scenarios {
+  with_tool(() => {
+    proposed = run_command("plan canal.json --out plan.json")
+    expect proposed == CommandResult {
+      stdout: """
+        Measure                      From     To  Minutes added  Calms most
+        Slow to 12 km/h              50 m  150 m   0.13 to 0.17  Market, 36.4 cm to 17.5 cm
+        Slow to 12 km/h             200 m  250 m   0.06 to 0.08  Temple, 37.5 cm to 21.9 cm
+        Absorbing wall, right bank    0 m  100 m           0.00  Market, 24.4 cm to 17.5 cm
+        Absorbing wall, left bank   200 m  300 m           0.00  Temple, 27.1 cm to 21.9 cm
+        Absorbing wall, right bank  200 m  250 m           0.00  Temple, 25.5 cm to 21.9 cm
+
+        The plan has 250 m of absorbing wall.
+
+        Service  Minutes added  Minutes in all
+        Out               0.25            2.25
+        Back              0.19            1.65
+
+        Highest waves
+        Pier      Limit  Boarding        At  Any time  Verdict
+        Market  18.0 cm   17.5 cm  07:02:32   17.5 cm  ok
+        Temple  22.0 cm   21.9 cm  07:01:40   21.9 cm  ok
+
+        1,806 packets were released. When the last boat left, at 07:04:15,
+        332 were traveling, 815 had faded and 659 were gone from the canal.
+
+        Every pier meets its limit during boarding.
+
+        """,
+    }
+
+    replayed = run_command("simulate canal.json --plan plan.json")
+    expect replayed.exit_code == 0 and proposed.stdout.ends_with(replayed.stdout)
+  })
+}
+
+test "plan's options reach the search" with scenarios {
+  with_tool(() => {
+    expect run_command("plan canal.json --max-wall 0").stdout.contains("has 0 m of absorbing wall")
+    expect run_command("plan canal.json --wall-per-minute 1").stdout.contains("has 0 m of")
+    expect run_command("plan canal.json --max-wall 0 --step 1000").stdout.contains("0 m  301 m")
+    expect run_command("plan canal.json --step 0").exit_code == 2
+  })
+}
+
+test "a calm canal is said to need nothing" with scenarios {
+  with_tool(() => {
+    write_file("calm.json", small_json.replace(`"limit_cm": `, `"limit_cm": 1`))
+    result = run_command("plan calm.json")
+    expect result.exit_code == 0 and result.stdout.starts_with("No slow zones or absorbing walls")
+  })
+}
+
+test "when no plan is found, nothing is proposed or saved" with scenarios {
+  with_tool(() => {
+    write_file("strict.json", small_json.replace(`"limit_cm": 18`, `"limit_cm": 1`))
+    result = run_command("plan strict.json --out plan.json")
+    expect result.exit_code == 1 and result.stdout.starts_with("No plan was found")
+    expect result.stdout.contains("OVER") and not result.stdout.contains("Slow to")
+    expect read_file("plan.json") is none
+  })
+}
+
+test "a plan never overwrites its survey, and one that can't be saved exits with 3" with scenarios {
+  with_tool(() => {
+    expect run_command("plan canal.json --out ./canal.json")
+      == CommandResult { exit_code: 2, stderr: "wakes: --out would overwrite the survey\n" }
+    expect read_file("canal.json") == small_json
+    expect run_command("plan canal.json --step 1000 --out missing/plan.json").exit_code == 3
+  })
+}
+
+test "whatever fails, the saved plan is the old one or the new one" with scenarios {
+  with_tool(() => {
+    write_file("plan.json", "\{}")
+    check_all_or_nothing("plan canal.json --step 1000 --out plan.json")
   })
 }

@@ -9,17 +9,20 @@ import ./survey { Survey }
 import ./timetable { micros_per_second }
 import ./units { Meters, Span, Speed }
 
-pub type Length = Meters where it >= 1
+pub type Length = Int where 1 <= it <= 1_000_000
+
+pub const default_step = 50
+pub const default_wall_per_minute = 1000
 
 pub data Preferences {
   // Zones and walls begin and end at multiples of this.
-  step: Length = 50,
+  step: Length = default_step,
 
   // The most absorbing wall that may be built.
   max_wall: Meters? = none,
 
   // The length of wall that's worth building to save a minute on the average trip.
-  wall_per_minute: Length = 200,
+  wall_per_minute: Length = default_wall_per_minute,
 }
 
 // `closest` is where the search ended, and doesn't meet the limits.
@@ -139,7 +142,8 @@ fn Search.trimmed(self, take layout: Layout) -> Layout {
   loop {
     simulation = simulate(@survey, layout.plan())
     var is_changed = false
-    for change in @easings(layout).sorted_by(easing => @cost(layout.changed(easing).plan())) {
+    for change in @easings(layout)
+        .sorted_by(easing => @cost((copy layout).changed(easing).plan())) {
       if not layout.is_eased_by(change) { continue }
       eased = layout.changed(change)
 

@@ -1,14 +1,67 @@
 // The text that the commands print.
 import unicode
 import ./census { Census, closing_time }
+import ./effects { Effect, effects }
 import ./pier_day { PierDay }
-import ./simulation { Simulation }
+import ./plan { Plan }
+import ./simulation { Simulation, simulate }
 import ./survey { Survey }
+import ./timetable { micros_per_second }
+import ./units { speed_text }
 
 pub fn simulation_report(survey: Survey, simulation: Simulation) -> Text {
   [piers_table(survey, simulation), packets_line(survey, simulation), verdict(simulation)].join(
     "\n"
   )
+}
+
+pub fn plan_report(survey: Survey, plan: Plan) -> Text {
+  simulation = simulate(survey, plan)
+  waves = simulation_report(survey, simulation)
+  if plan == Plan {} {
+    return "No slow zones or absorbing walls are needed.\n\n{waves}"
+  }
+
+  [
+    measures_table(survey, effects(survey, plan, simulation)),
+    "The plan has {plan.wall_length().with_commas()} m of absorbing wall.\n",
+    trips_table(survey, plan, simulation),
+    waves,
+  ].join("\n")
+}
+
+// It doesn't show the measures, so that nobody takes them for a proposal.
+pub fn no_plan_report(survey: Survey, closest: Plan) -> Text {
+  "No plan was found that meets every limit. This is where the search ended.\n\n"
+    + piers_table(survey, simulate(survey, closest))
+}
+
+fn measures_table(survey: Survey, measures: [Effect]) -> Text {
+  var rows: List<List<Text>> = [["Measure", "From", "To", "Minutes added", "Calms most"]]
+  for effect in measures {
+    (name, span) = match effect.measure {
+      :slow_zone(zone) => ("Slow to {speed_text(zone.speed_kmh)}", zone.span())
+      :absorbing_wall(wall) => ("Absorbing wall, {wall.bank.name} bank", wall.span())
+    }
+
+    relief = effect.relief.map(relief => {
+      "{survey.piers[relief.pier].name}, {centimeters(relief.without)} to {centimeters(relief.planned)}"
+    })
+
+    rows.push([name, "{span.from} m", "{span.to} m", minutes_range(effect.delays), relief else "-"])
+  }
+
+  unicode.format_table(rows, [:left, :right, :right, :right])
+}
+
+fn trips_table(survey: Survey, plan: Plan, simulation: Simulation) -> Text {
+  var rows: List<List<Text>> = [["Service", "Minutes added", "Minutes in all"]]
+  for i, service in survey.services {
+    added = plan.slow_zones.sum(zone => service.delay(zone))
+    rows.push([service.name, minutes(added), minutes(simulation.traces[i].trip.duration)])
+  }
+
+  unicode.format_table(rows, [:left, :right, :right])
 }
 
 fn piers_table(survey: Survey, simulation: Simulation) -> Text {
@@ -50,6 +103,15 @@ fn verdict(simulation: Simulation) -> Text {
 }
 
 fn centimeters(millimeters: Int) -> Text { "{millimeters / 10}.{millimeters % 10} cm" }
+
+fn minutes(micros: Int) -> Text { (F64(micros) / F64(60 * micros_per_second)).to_fixed(2) }
+
+// Services at different speeds lose different times in the same zone.
+fn minutes_range(delays: [Int]) -> Text {
+  least = minutes(delays.min() else panic("a survey has a service"))
+  most = minutes(delays.max() else panic("a survey has a service"))
+  if least == most { most } else { "{least} to {most}" }
+}
 
 // The hours go on past 24 for a trip that ends after midnight.
 fn clock(second: Int) -> Text {

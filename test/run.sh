@@ -24,3 +24,10 @@ expect_text out 'over the limit during boarding at 4 piers'
 
 expect_exit 2 simulate missing
 expect_text err 'no such file or folder'
+
+expect_exit 0 plan "$example" --out plan.json
+expect_text out 'Slow to'
+expect_text out 'Absorbing wall'
+
+expect_exit 0 simulate "$example" --plan plan.json
+expect_text out 'Every pier meets its limit'
