@@ -4,7 +4,7 @@ import parallel
 import ./layout { Change, Layout, usable_limits }
 import ./pier_day { is_safe }
 import ./plan { Plan }
-import ./simulation { simulate, simulate_pier }
+import ./simulation { simulate, simulate_pier, simulate_pier_in_step }
 import ./survey { Survey }
 import ./timetable { micros_per_second }
 import ./units { Meters, Span, Speed }
@@ -107,7 +107,10 @@ fn Search.best_change(self, layout: Layout, pier: Int, sources: Span) -> Change?
   values = parallel.map(changes, change => {
     plan = layout.changed(change).plan()
     if not @can_build(plan) { return 0.0 }
-    gain = excess - simulate_pier(@survey, plan, pier, sources).excess()
+
+    // A change gets no credit for making two boats miss each other. The next change anywhere on the
+    // canal could undo that, and the search would pile up zones that calm nothing.
+    gain = excess - simulate_pier_in_step(@survey, plan, current, pier, sources).excess()
     if gain > 0.0 { gain / (@cost(plan) - cost) } else { 0.0 }
   })
 

@@ -14,7 +14,7 @@ pub data Simulation { traces: List<Trace>, days: List<PierDay> }
 pub fn simulate(survey: Survey, plan: Plan) -> Simulation {
   claim result.days.size == survey.piers.size
 
-  traces = trace_services(survey, plan, survey.canal.span)
+  traces = trace_services(survey, plan, survey.canal.span, _ => 0)
   days = parallel.filled_by(survey.piers.size, pier => PierDay(survey, traces, pier))
   Simulation { traces, days }
 }
@@ -22,14 +22,39 @@ pub fn simulate(survey: Survey, plan: Plan) -> Simulation {
 // One pier's day, with only the packets that are shed in one part of the canal. It's much quicker
 // than a whole simulation, and may only leave waves out.
 pub fn simulate_pier(survey: Survey, plan: Plan, pier: Int, part: Span) -> PierDay {
-  PierDay(survey, trace_services(survey, plan, part), pier)
+  PierDay(survey, trace_services(survey, plan, part, _ => 0), pier)
 }
 
-// Traces the packets that each service sheds in one part of the canal.
-fn trace_services(survey: Survey, plan: Plan, part: Span) -> List<Trace> {
+// Like `simulate_pier`, but boats are held at their start, so that they pass the pier as far apart
+// as they do under `other`. It shows what a plan does to the wakes, and not to which boats meet.
+pub fn simulate_pier_in_step(
+  survey: Survey,
+  plan: Plan,
+  other: Plan,
+  pier: Int,
+  part: Span,
+) -> PierDay {
+  place = survey.piers[pier].middle()
+  lags = survey.services.map(service => {
+    service.lateness(plan.slow_zones, place) - service.lateness(other.slow_zones, place)
+  })
+
+  longest = lags.max() else panic("a survey has a service")
+  PierDay(survey, trace_services(survey, plan, part, i => longest - lags[i]), pier)
+}
+
+// Traces the packets that each service sheds in one part of the canal. `held` gives the
+// microseconds by which a service's boats leave late.
+fn trace_services(
+  survey: Survey,
+  plan: Plan,
+  part: Span,
+  held: pure fn(Int) -> Int,
+) -> List<Trace> {
   water = Water { canal: survey.canal, banks: survey.banks(plan), lifetime: survey.lifetime }
-  parallel.map(survey.services, service => {
-    trip = service.trip(survey.canal.length(), plan.slow_zones) catch _ {
+  parallel.filled_by(survey.services.size, i => {
+    service = survey.services[i]
+    trip = service.trip(survey.canal.length(), plan.slow_zones, held(i)) catch _ {
       panic("a plan's speeds are checked before it's simulated")
     }
 

@@ -58,3 +58,11 @@ test "boarding is at each departure plus the time to the pier, with the plan's d
   expect temple.boardings.map(window => (window.first - 7 * 3600, window.last - 7 * 3600))
     == [(86, 116), (206, 236), (85, 105)]
 }
+
+test "boats that are kept in step board as far apart as they did without the zone" {
+  survey = small()
+  plan = Plan { slow_zones: [SlowZone { from_m: 100, to_m: 150, speed_kmh: 9 }] }
+  before = simulate(survey, Plan {}).days[1].boardings
+  in_step = simulate_pier_in_step(survey, plan, Plan {}, 1, survey.canal.span).boardings
+  expect in_step.map(window => window.first) == before.map(window => window.first + 10)
+}

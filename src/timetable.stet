@@ -32,6 +32,7 @@ pub data Leg { span: Span, speed: Speed, height: Height, starts: Int }
 // The first and last second in which a boat stands at a pier, counted from its departure.
 pub data Boarding { pier: Int, first: Int, last: Int }
 
+// `duration` is from the timetabled departure until the boat leaves the canal.
 pub data Trip { legs: List<Leg>, boardings: List<Boarding>, duration: Int }
 
 pub data UnmeasuredSpeed { service: Name, speed: Speed, slowest: Speed, fastest: Speed }
@@ -65,6 +66,15 @@ pub fn Service.delay(self, zone: SlowZone) -> Int {
   zone.span().size() * (pace(min(@speed, zone.speed_kmh)) - pace(@speed))
 }
 
+// The microseconds by which the zones make a boat late at one place.
+pub fn Service.lateness(self, zones: [SlowZone], place: Meters) -> Int {
+  zones.sum(zone => {
+    from_m = if @direction is :outbound { zone.from_m } else { max(zone.from_m, place) }
+    to_m = if @direction is :outbound { min(zone.to_m, place) } else { zone.to_m }
+    if from_m < to_m { @delay(SlowZone { ..zone, from_m, to_m }) } else { 0 }
+  })
+}
+
 // Cuts the canal wherever a boat stops or may change speed, and lists the parts in its order.
 fn Service.parts(self, length: Meters, zones: [SlowZone]) -> List<Span> {
   var cuts: List<Meters> = [0, length]
@@ -74,8 +84,8 @@ fn Service.parts(self, length: Meters, zones: [SlowZone]) -> List<Span> {
   if @direction is :outbound { spans } else { spans.reversed() }
 }
 
-// The zones must lie in the canal, and not overlap.
-pub fn Service.trip(self, length: Meters, zones: [SlowZone]) -> Trip {
+// The zones must lie in the canal, and not overlap. The boat leaves `held` microseconds late.
+pub fn Service.trip(self, length: Meters, zones: [SlowZone], held: Int = 0) -> Trip {
   // No part of a trip is run at a speed outside the table, or given a height that isn't the
   // table's.
   claim if succeeds {
@@ -84,7 +94,7 @@ pub fn Service.trip(self, length: Meters, zones: [SlowZone]) -> Trip {
     }
   }
 
-  var trip = Trip { legs: [], boardings: [], duration: 0 }
+  var trip = Trip { legs: [], boardings: [], duration: held }
   @board(if @direction is :outbound { 0 } else { length }, edit trip)
   for span in @parts(length, zones) {
     speed = @speed_at(span.from, zones)

@@ -71,3 +71,10 @@ test "the zones' delays add up to the time that the trip loses, and its legs cov
   expect trip.duration - service.trip(1000, []).duration == zones.sum(zone => service.delay(zone))
   expect trip.legs.sum(leg => leg.span.size()) == 1000
 }
+
+test "a boat is late at a place by the part of each zone that it has been through" {
+  zones = [SlowZone { from_m: 200, to_m: 300, speed_kmh: 9 }]
+  expect express(:outbound).lateness(zones, 225) == 5 * micros_per_second
+  expect express(:inbound).lateness(zones, 225) == 15 * micros_per_second
+  expect express(:inbound).lateness(zones, 300) == 0
+}
