@@ -28,7 +28,12 @@ pub data Reach { span: Span, start: Crossing, end: Crossing, outline: Quad, dept
 pub type Canal { pub readonly reaches: List<Reach>, pub readonly span: Span }
 
 // Each index is that of the later of two sections.
-pub type OutlineError = too_few_sections | too_close(Int) | not_convex(Int) | too_long
+pub type OutlineError =
+  | too_few_sections
+  | too_close(Int)
+  | not_convex(Int)
+  | too_narrow(Int)
+  | too_long
 
 OutlineError is Shown {
   fn text(self) -> LogLine {
@@ -36,6 +41,7 @@ OutlineError is Shown {
       :too_few_sections => "a canal needs at least two sections"
       :too_close(at) => "sections[{at}] is less than a meter past the one before it"
       :not_convex(at) => "sections[{at}] and the one before it don't enclose a convex shape, or left and right are swapped"
+      :too_narrow(at) => "the canal is less than a meter wide on the way to sections[{at}]"
       :too_long => "the canal is over 1,000 km long"
     }
   }
@@ -65,6 +71,7 @@ pub fn Canal.new(sections: [Section]) -> Canal {
       else fail OutlineError.too_long
     if gap < 0.999 or to <= from { fail OutlineError.too_close(at) }
     outline = outline_between(start, end) else fail OutlineError.not_convex(at)
+    if outline.area < 0.999 * gap { fail OutlineError.too_narrow(at) }
     depth = (sections[at - 1].depth_m + sections[at].depth_m) / 2.0
     reaches.push(Reach { span: Span { from, to }, start, end, outline, depth })
     from = to

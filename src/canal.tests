@@ -28,3 +28,8 @@ test "an outline that isn't a canal is refused" {
   expect Canal([section(0.0), section(50.0), section(20.0)]) fails :not_convex(2)
   expect Canal([section(0.0), section(1_000_001.0)]) fails :too_long
 }
+
+test "a sliver, in which a packet would bounce for hours, is refused" {
+  sliver = [0.0, 300.0].map(x => Section { left: [x, 1e-5], right: [x, -1e-5], depth_m: 3.0 })
+  expect Canal(sliver) fails :too_narrow(1)
+}
