@@ -12,7 +12,9 @@ pub data Simulation { traces: List<Trace>, days: List<PierDay> }
 
 // The plan must be one that the survey accepts.
 pub fn simulate(survey: Survey, plan: Plan) -> Simulation {
+  // Every pier is judged, and by its own limit.
   claim result.days.size == survey.piers.size
+  claim every i, day in result.days { day.limit == survey.piers[i].limit_cm }
 
   traces = trace_services(survey, plan, survey.canal.span, _ => 0)
   days = parallel.filled_by(survey.piers.size, pier => PierDay(survey, traces, pier))
