@@ -14,7 +14,7 @@ pub data Plan { slow_zones: List<SlowZone> = [], absorbing_walls: List<BankSecti
 
 pub SlowZone is Json
 pub BankSection is Json
-pub Plan is Json
+pub Plan is Json { is_saved = true }
 
 pub fn SlowZone.span(self) -> Span { Span { from: @from_m, to: @to_m } }
 pub fn BankSection.span(self) -> Span { Span { from: @from_m, to: @to_m } }
