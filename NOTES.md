@@ -17,3 +17,25 @@
    delays it.
 5. The minutes shown for a slow zone are the minutes that it really adds to a trip.
 6. Waves stay in the water. They leave only through an open end or an opening in a bank.
+
+## Other rules
+- Both ends of the canal are open. Every trip runs its whole length, along the middle, and its
+  departure is when it enters. A boat stops level with the middle of a pier.
+- The timetable is one day's, and doesn't repeat. A trip that ends after midnight shows hours past 24.
+- Packets are counted at the moment when the last boat leaves the canal. The "Any time" height also
+  covers the waves after that.
+- A wave exactly at the limit passes. Heights are rounded up to a millimeter. A pier where no boat
+  stops has no boarding, so it always passes.
+- A height between two measured speeds is read off the straight line between them.
+- A slow zone applies in both directions and all day, and doesn't affect a boat that's already slower.
+- A proposed limit is always a speed in some boat's table, and never below the table of a boat that it
+  slows. A plan that's written by hand may use any speed within the tables.
+- A plan's zones can't overlap, nor can its walls, and a wall can't cover an opening. A panel beside
+  an opening ends there, whatever `--step` is.
+- When no plan is found, the piers' waves at the search's end are shown, but not its measures, and the
+  `--out` file is left as it was. `--out` can't be the survey.
+- The same input always gives the same plan.
+- An unknown field is refused, and so is a number outside these ranges, which are there to catch a
+  wrong unit: speeds of 1 to 200 km/h (two decimals), heights up to 500 cm (one decimal), depths of
+  0.1 to 100 m, a canal up to 1,000 km, berths 1 to 100 m wide, boarding of 1 to 3,600 s, a half-life
+  of 1 to 600 s, and a wake of 1 to 60 s. An absorbing wall can't reflect more than a plain one.
