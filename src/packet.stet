@@ -81,6 +81,12 @@ fn Packet.travel(edit self, distance: F64, lifetime: F64) {
 
 // Returns false if the packet leaves through an opening.
 fn Packet.strike(edit self, water: Water, bank: Bank, edge: Edge) -> Bool {
+  // It's the wall at the place that's struck whose share is kept.
+  claim match water.banks.at(bank, water.canal.reaches[@reach].meter_at(bank, @position)) {
+    :wall(reflection) => result and @energy == old @energy * reflection.units / 1000
+    :opening => not result
+  }
+
   meter = water.canal.reaches[@reach].meter_at(bank, @position)
   :wall(reflection) = water.banks.at(bank, meter) else return false
   @reflect(edge, reflection)

@@ -2,12 +2,12 @@
 import json { Json }
 import time
 import ./banks { Banks, Reflection }
-import ./canal { Canal, Section }
+import ./canal { Bank, Canal, Section }
 import ./piers { Berths, Pier }
 import ./plan { BankSection, Plan }
 import ./timetable { BoardingSeconds, Direction, Service, Stop }
 import ./units { Name, Span, Speed }
-import ./wake_table { WakeTable }
+import ./wake_table { WakeTable, is_measured }
 
 type HalfLife = F64 where 1.0 <= it <= 600.0, "must be 1 to 600"
 pub type WakeSeconds = Int where 1 <= it <= 60
@@ -63,37 +63,76 @@ pub data Refusal { message: Text }
 
 fn refusal(take message: Text) -> Refusal { Refusal { message } }
 
-pub fn Survey.read(source: [u8]) -> Survey {
-  file = decode<SurveyFile>(source)
-  canal = Canal(file.sections) catch e { fail refusal("{e}") }
-  check_unique("piers", file.piers.map(pier => pier.name))
-  check_unique("boats", file.boats.map(boat => boat.name))
-  check_unique("services", file.services.map(service => service.name))
-  check_inside("piers", file.piers.map(pier => pier.span()), canal)
-  check_inside("openings", file.openings.map(opening => opening.span()), canal)
-  if file.services.is_empty() { fail refusal("the timetable has no services") }
-  if file.absorber_reflection > file.wall_reflection {
+pub fn Survey.read(source: [u8]) -> Survey { decode<SurveyFile>(source).checked() }
+
+fn SurveyFile.checked(take self) -> Survey {
+  // What's simulated is what the operator wrote.
+  claim if succeeds {
+    identical(result.piers, @piers)
+      and result.openings == @openings
+      and result.wall_reflection == @wall_reflection
+      and result.absorber_reflection == @absorber_reflection
+      and result.wake_seconds == @wake_s
+      and result.services.size == @services.size
+      and every i, entry in @services { @describes(entry, result.services[i]) }
+  }
+
+  // A timetable with a speed outside its boat's table is refused.
+  claim if succeeds {
+    every service in result.services { is_measured(service.wakes, service.speed) }
+  }
+
+  canal = Canal(@sections) catch e { fail refusal("{e}") }
+  check_unique("piers", @piers.map(pier => pier.name))
+  check_unique("boats", @boats.map(boat => boat.name))
+  check_unique("services", @services.map(service => service.name))
+  check_inside("piers", @piers.map(pier => pier.span()), canal)
+  check_inside("openings", @openings.map(opening => opening.span()), canal)
+  if @services.is_empty() { fail refusal("the timetable has no services") }
+  if @absorber_reflection > @wall_reflection {
     fail refusal("absorber_reflection is above wall_reflection")
   }
 
-  berths = Berths(canal, file.piers) catch e {
+  berths = Berths(canal, @piers) catch e {
     fail refusal("the canal has no room for a berth at piers[{e.pier}]")
   }
 
   Survey {
     canal,
-    openings: file.openings,
-    piers: file.piers,
+    openings: @openings,
+    piers: @piers,
     berths,
-    services: file.services.map(entry => file.service(entry)),
-    wall_reflection: file.wall_reflection,
-    absorber_reflection: file.absorber_reflection,
-    lifetime: file.half_life_s / F64.ln(2.0),
-    wake_seconds: file.wake_s,
+    services: @services.map(entry => @service(entry)),
+    wall_reflection: @wall_reflection,
+    absorber_reflection: @absorber_reflection,
+    lifetime: @half_life_s / F64.ln(2.0),
+    wake_seconds: @wake_s,
   }
 }
 
+// The service has its own boat's table, and each of the entry's stops and departures.
+spec fn SurveyFile.describes(self, entry: ServiceEntry, service: Service) -> Bool {
+  service.direction == entry.direction
+    and service.speed == entry.speed_kmh
+    and service.boarding_seconds == entry.boarding_s
+    and (any boat in @boats { boat.name == entry.boat and boat.wakes == service.wakes })
+    and service.departures.size == entry.departures.size
+    and (every i, departure in entry.departures {
+      service.departures[i] == 3600 * departure.hour + 60 * departure.minute + departure.second
+    })
+    and service.stops.size == entry.stops.size
+    and every i, stop in service.stops {
+      @piers.get(stop.pier) is some(pier)
+        and pier.name == entry.stops[i]
+        and stop.at == pier.middle()
+    }
+}
+
 fn SurveyFile.service(self, entry: ServiceEntry) -> Service {
+  claim if succeeds {
+    @describes(entry, result) and is_measured(result.wakes, result.speed)
+  }
+
   boat = @boats.first_where(boat => boat.name == entry.boat)
     else fail refusal("service \"{entry.name}\": no boat is named \"{entry.boat}\"")
   check_unique("stops of service \"{entry.name}\"", entry.stops)
@@ -152,6 +191,19 @@ pub fn Survey.check_plan(self, plan: Plan) {
 
 // The banks as they'd be with the plan's walls built.
 pub fn Survey.banks(self, plan: Plan) -> Banks {
+  // A plan never counts on a better wall than the operator can build, or on one that isn't in it.
+  claim every bank: Bank {
+    every meter in 0..@canal.length() {
+      if covers(@openings, bank, meter) {
+        result.at(bank, meter) is :opening
+      } else if covers(plan.absorbing_walls, bank, meter) {
+        result.at(bank, meter) == :wall(@absorber_reflection)
+      } else {
+        result.at(bank, meter) == :wall(@wall_reflection)
+      }
+    }
+  }
+
   var banks = Banks(@canal.length(), @wall_reflection)
   for wall in plan.absorbing_walls {
     banks.cover(wall.bank, wall.span(), :wall(@absorber_reflection))
@@ -159,6 +211,12 @@ pub fn Survey.banks(self, plan: Plan) -> Banks {
 
   for opening in @openings { banks.cover(opening.bank, opening.span(), :opening) }
   banks
+}
+
+spec fn covers(sections: [BankSection], bank: Bank, meter: Int) -> Bool {
+  any section in sections {
+    section.bank == bank and section.from_m <= meter < section.to_m
+  }
 }
 
 fn decode<T: Json + Owned>(source: [u8]) -> T {

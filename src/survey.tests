@@ -71,3 +71,10 @@ test "a plan's walls must be apart, and leave the openings open" {
     == [:wall(0.8), :wall(0.2), :wall(0.2), :wall(0.8)]
   expect [129, 130].map(meter => banks.at(:right, meter)) == [:wall(0.8), :opening]
 }
+
+test "the walls reflect as much as the survey says" {
+  survey = small_with(`"half_life_s": 15`, `"wall_reflection": 0.95, "absorber_reflection": 0.6`)
+  banks = survey.banks(Plan { absorbing_walls: [BankSection { bank: :right, from_m: 0, to_m: 9 }] })
+  expect banks.at(:right, 8) == :wall(0.6)
+  expect banks.at(:right, 9) == :wall(0.95) and banks.at(:left, 8) == :wall(0.95)
+}
