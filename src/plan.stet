@@ -23,4 +23,12 @@ pub fn BankSection.overlaps(self, other: BankSection) -> Bool {
   @bank == other.bank and @span().overlap(other.span()) is not none
 }
 
+// The zones lie in a canal of this length, and no two share a meter.
+pub spec fn zones_fit(zones: [SlowZone], length: Int) -> Bool {
+  every i, zone in zones {
+    zone.to_m <= length
+      and every j in 0..i { zones[j].to_m <= zone.from_m or zone.to_m <= zones[j].from_m }
+  }
+}
+
 pub fn Plan.wall_length(self) -> Int { @absorbing_walls.sum(wall => wall.span().size()) }

@@ -1,6 +1,8 @@
 // The boats' services, and how a trip goes under a set of slow zones.
+part proofs/timetable
+
 import json { Json }
-import ./plan { SlowZone }
+import ./plan { SlowZone, zones_fit }
 import ./units { Height, Meters, Name, Span, Speed, speed_text }
 import ./wake_table { WakeTable, height_at, is_measured }
 
@@ -43,7 +45,51 @@ pub fn UnmeasuredSpeed.message(self) -> Text {
 }
 
 // The microseconds that a meter takes.
-pub fn pace(speed: Speed) -> Int { 360_000_000 / speed.units }
+pub fn pace(speed: Speed) -> Int {
+  // A kilometer at this pace and speed makes an hour, less under a microsecond for each meter.
+  claim 1000 * result * speed.units
+    <= 100 * 3600 * micros_per_second
+    < 1000 * (result + 1) * speed.units
+
+  360_000_000 / speed.units
+}
+
+// A boat runs each meter at its own speed, or at the lowest limit there.
+pub spec fn Service.speed_in(self, zones: [SlowZone], meter: Int) -> Speed {
+  zone = zones.last() else return @speed
+  speed = @speed_in(zones[..zones.size - 1], meter)
+  if zone.from_m <= meter < zone.to_m { min(speed, zone.speed_kmh) } else { speed }
+}
+
+// The microseconds that a boat is under way between two places, added up a meter at a time.
+pub spec fn Service.running_time(self, zones: [SlowZone], from: Int, to: Int) -> Int {
+  range_list(from, to).sum(meter => pace(@speed_in(zones, meter)))
+}
+
+// The microseconds that a boat stands at each stop.
+pub spec fn Service.dwell(self) -> Int { @boarding_seconds * micros_per_second }
+
+pub spec fn Service.fits(self, length: Int, zones: [SlowZone]) -> Bool {
+  zones_fit(zones, length) and every stop in @stops { stop.at <= length }
+}
+
+pub spec fn Service.time_to(self, length: Int, zones: [SlowZone], place: Int) -> Int {
+  if @direction is :outbound {
+    @running_time(zones, 0, place)
+  } else {
+    @running_time(zones, place, length)
+  }
+}
+
+pub spec fn Service.stops_before(self, place: Int) -> Int {
+  if @direction is :outbound {
+    @stops.count(stop => stop.at < place)
+  } else {
+    @stops.count(stop => stop.at > place)
+  }
+}
+
+pub spec fn stops_at(stops: [Stop], place: Int) -> Int { stops.count(stop => stop.at == place) }
 
 pub fn Service.height_at(self, speed: Speed) -> Height {
   claim succeeds == is_measured(@wakes, speed)
@@ -77,10 +123,32 @@ pub fn Service.lateness(self, zones: [SlowZone], place: Meters) -> Int {
 
 // Cuts the canal wherever a boat stops or may change speed, and lists the parts in its order.
 fn Service.parts(self, length: Meters, zones: [SlowZone]) -> List<Span> {
+  claim if @fits(length, zones) { @is_route(length, zones, result) }
+
   var cuts: List<Meters> = [0, length]
   for stop in @stops { cuts.push(stop.at) }
   for zone in zones { cuts.extend([zone.from_m, zone.to_m]) }
+  prove cuts.has(0) and cuts.has(length)
+  prove every stop in @stops { cuts.has(stop.at) }
+  prove every zone in zones { cuts.has(zone.from_m) and cuts.has(zone.to_m) }
+  prove if @fits(length, zones) {
+    every cut in cuts { cut <= length }
+  }
+
   spans = Span.between(cuts)
+  prove every span in spans { @is_uncut(zones, span) }
+  prove if @fits(length, zones) {
+    every span in spans { span.to <= length }
+  }
+
+  prove if @fits(length, zones) {
+    if spans.is_empty() {
+      length == 0
+    } else {
+      spans[0].from == 0 and spans[spans.size - 1].to == length
+    }
+  }
+
   if @direction is :outbound { spans } else { spans.reversed() }
 }
 
@@ -94,10 +162,29 @@ pub fn Service.trip(self, length: Meters, zones: [SlowZone], held: Int = 0) -> T
     }
   }
 
+  // It takes the time that its meters and its stops take.
+  claim if succeeds and @fits(length, zones) {
+    result.duration == held + @running_time(zones, 0, length) + @dwell() * @stops.size
+  }
+
   var trip = Trip { legs: [], boardings: [], duration: held }
   @board(if @direction is :outbound { 0 } else { length }, edit trip)
-  for span in @parts(length, zones) {
+  parts = @parts(length, zones)
+  for i, span in parts {
+    invariant if @fits(length, zones) {
+      trip.duration == held + @time_past(length, zones, @place_after(length, parts, i))
+    }
+
     speed = @speed_at(span.from, zones)
+    prove if @fits(length, zones) {
+      @time_to(length, zones, @exit(span))
+          == @time_to(length, zones, @entry(span)) + span.size() * pace(speed)
+        and @stops_before(@exit(span))
+          == @stops_before(@entry(span)) + stops_at(@stops, @entry(span))
+    } by {
+      one_leg(self, length, zones, span)
+    }
+
     trip.legs.push(Leg { span, speed, height: @height_at(speed), starts: trip.duration })
     trip.duration += span.size() * pace(speed)
     @board(if @direction is :outbound { span.to } else { span.from }, edit trip)
@@ -108,7 +195,12 @@ pub fn Service.trip(self, length: Meters, zones: [SlowZone], held: Int = 0) -> T
 
 // Stops at each of the service's piers that's at this place.
 fn Service.board(self, place: Meters, edit trip: Trip) {
-  for stop in @stops {
+  claim trip.legs == old trip.legs
+  claim trip.duration == old trip.duration + @dwell() * stops_at(@stops, place)
+
+  for k, stop in @stops {
+    invariant trip.duration == old trip.duration + @dwell() * stops_at(@stops[..k], place)
+
     if stop.at != place { continue }
     first = trip.duration / micros_per_second
     trip.duration += @boarding_seconds * micros_per_second

@@ -31,10 +31,32 @@ pub fn Span.joined(self, other: Span) -> Span {
 
 // The spans from each cut to the next, in order. The cuts may be in any order, and may repeat.
 pub fn Span.between(take cuts: List<Meters>) -> List<Span> {
+  claim every i in 1..result.size { result[i - 1].to == result[i].from }
+  claim every span in result { (old cuts).has(span.from) and (old cuts).has(span.to) }
+  claim every span in result {
+    every cut in old cuts { cut <= span.from or span.to <= cut }
+  }
+
+  claim every cut in old cuts {
+    if result.is_empty() {
+      cut == (old cuts)[0]
+    } else {
+      result[0].from <= cut <= result[result.size - 1].to
+    }
+  }
+
   cuts.sort()
   cuts.dedup()
+  prove every cut in old cuts { cuts.has(cut) }
+  prove every cut in old cuts { cuts[0] <= cut <= cuts[cuts.size - 1] }
   var spans = List<Span>()
-  for i in 1..cuts.size { spans.push(Span { from: cuts[i - 1], to: cuts[i] }) }
+  for i in 1..cuts.size {
+    invariant spans.size == i - 1
+    invariant every k, span in spans { span.from == cuts[k] and span.to == cuts[k + 1] }
+
+    spans.push(Span { from: cuts[i - 1], to: cuts[i] })
+  }
+
   spans
 }
 
