@@ -16,6 +16,22 @@ fn Relief.size(self) -> Int { @without - @planned }
 
 // `planned` is the plan's simulation. The measures that calm a pier most come first.
 pub fn effects(survey: Survey, plan: Plan, planned: Simulation) -> List<Effect> {
+  // Each measure is listed once, with its own delay to each service.
+  claim result.size == plan.slow_zones.size + plan.absorbing_walls.size
+  claim every zone in plan.slow_zones {
+    any effect in result { effect.measure == :slow_zone(zone) }
+  }
+
+  claim every wall in plan.absorbing_walls {
+    any effect in result { effect.measure == :absorbing_wall(wall) }
+  }
+
+  claim every effect in result {
+    effect.delays.size == survey.services.size and every i, service in survey.services {
+      effect.delays[i] == if effect.measure is :slow_zone(zone) { service.delay(zone) } else { 0 }
+    }
+  }
+
   measures = plan.slow_zones.map(zone => Measure.slow_zone(zone))
     + plan.absorbing_walls.map(wall => Measure.absorbing_wall(wall))
   all = measures.map(measure => {

@@ -73,7 +73,7 @@ fn Search.can_build(self, plan: Plan) -> Bool {
 fn Search.cost(self, plan: Plan) -> F64 {
   var micros = 0.0
   for service in @survey.services {
-    micros += F64(service.departures.size) * F64(plan.slow_zones.sum(zone => service.delay(zone)))
+    micros += F64(service.departures.size) * F64(service.total_delay(plan.slow_zones))
   }
 
   trips = @survey.services.sum(service => service.departures.size)

@@ -57,7 +57,7 @@ fn measures_table(survey: Survey, measures: [Effect]) -> Text {
 fn trips_table(survey: Survey, plan: Plan, simulation: Simulation) -> Text {
   var rows: List<List<Text>> = [["Service", "Minutes added", "Minutes in all"]]
   for i, service in survey.services {
-    added = plan.slow_zones.sum(zone => service.delay(zone))
+    added = service.total_delay(plan.slow_zones)
     rows.push([service.name, minutes(added), minutes(simulation.traces[i].trip.duration)])
   }
 

@@ -112,6 +112,31 @@ pub fn Service.delay(self, zone: SlowZone) -> Int {
   zone.span().size() * (pace(min(@speed, zone.speed_kmh)) - pace(@speed))
 }
 
+// The microseconds that all of a plan's zones add to each trip.
+pub fn Service.total_delay(self, zones: [SlowZone]) -> Int { zones.sum(zone => @delay(zone)) }
+
+// A zone's delay is the time that a trip would save if that zone alone were lifted.
+pub proof fn delay_is_real(service: Service, length: Meters, zones: [SlowZone], lifted: Size) {
+  require service.fits(length, zones), lifted < zones.size
+  claim if service.trip(length, zones) returns slowed
+      and service.trip(length, zones.without(lifted)) returns eased {
+    slowed.duration - eased.duration == service.delay(zones[lifted])
+  }
+
+  delays_add_up(service, length, zones)
+  delays_add_up(service, length, zones.without(lifted))
+}
+
+// The total is the time that a trip would save if every zone were lifted, and is never negative.
+pub proof fn total_delay_is_real(service: Service, length: Meters, zones: [SlowZone]) {
+  require service.fits(length, zones)
+  claim if service.trip(length, zones) returns slowed and service.trip(length, []) returns usual {
+    slowed.duration - usual.duration == service.total_delay(zones) >= 0
+  }
+
+  delays_add_up(service, length, zones)
+}
+
 // The microseconds by which the zones make a boat late at one place.
 pub fn Service.lateness(self, zones: [SlowZone], place: Meters) -> Int {
   zones.sum(zone => {

@@ -77,7 +77,7 @@ proof fn one_leg(service: Service, length: Int, zones: [SlowZone], span: Span) {
 }
 
 // A zone's delay is the time that it adds to the trip.
-pub proof fn delays_add_up(service: Service, length: Int, zones: [SlowZone]) {
+proof fn delays_add_up(service: Service, length: Int, zones: [SlowZone]) {
   require zones_fit(zones, length)
   claim service.running_time(zones, 0, length)
     == service.running_time([], 0, length) + zones.sum(zone => service.delay(zone))
