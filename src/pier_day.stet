@@ -17,6 +17,30 @@ pub data Peak { millimeters: Int, second: Int }
 pub fn PierDay.new(survey: Survey, traces: [Trace], pier: Int) -> PierDay {
   claim result.limit == survey.piers[pier].limit_cm
 
+  // No stop of any departure is left out, at any hour.
+  claim every i, service in survey.services {
+    every departure in service.departures {
+      every stop in traces[i].trip.boardings {
+        if stop.pier == pier {
+          has_window(result.boardings, departure + stop.first, departure + stop.last)
+        }
+      }
+    }
+  }
+
+  // Nor is a pier judged at a time when no boat stands there.
+  claim every window in result.boardings {
+    any i, service in survey.services {
+      any departure in service.departures {
+        any stop in traces[i].trip.boardings {
+          stop.pier == pier
+            and window.first == departure + stop.first
+            and window.last == departure + stop.last
+        }
+      }
+    }
+  }
+
   var densities = List<F64>(), boardings = List<Window>()
   for i, service in survey.services {
     (start, passing) = spread(traces[i], pier, survey.wake_seconds)
@@ -33,6 +57,10 @@ pub fn PierDay.new(survey: Survey, traces: [Trace], pier: Int) -> PierDay {
 
   heights = densities.map(density => if density == 0.0 { 0 } else { millimeters_for(density) })
   PierDay { limit: survey.piers[pier].limit_cm, heights, boardings }
+}
+
+pub spec fn has_window(windows: [Window], first: Int, last: Int) -> Bool {
+  any window in windows { window.first == first and window.last == last }
 }
 
 // A packet marks the front of a train of waves, so its energy is spread over the seconds that

@@ -1,5 +1,6 @@
+import ./pier_day { Window }
 import ./plan { BankSection, SlowZone }
-import ./samples { small }
+import ./samples { small, small_with }
 
 // A straight canal with a short pier, where a boat with a 20 cm wake passes at each departure.
 fn flume(reflection: Str, departures: Str, speed: Int = 12) -> PierDay {
@@ -65,4 +66,11 @@ test "boats that are kept in step board as far apart as they did without the zon
   before = simulate(survey, Plan {}).days[1].boardings
   in_step = simulate_pier_in_step(survey, plan, Plan {}, 1, survey.canal.span).boardings
   expect in_step.map(window => window.first) == before.map(window => window.first + 10)
+}
+
+test "a boarding after midnight is judged like any other" {
+  by_day = simulate(small_with(`["07:01:10"]`, `["12:00"]`), Plan {}).days[1]
+  by_night = simulate(small_with(`["07:01:10"]`, `["23:59:59"]`), Plan {}).days[1]
+  expect by_night.boardings.last() == Window { first: 24 * 3600 + 14, last: 24 * 3600 + 34 }
+  expect by_night.heights[24 * 3600 - 1..] == by_day.heights[12 * 3600..]
 }

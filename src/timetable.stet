@@ -91,6 +91,25 @@ pub spec fn Service.stops_before(self, place: Int) -> Int {
 
 pub spec fn stops_at(stops: [Stop], place: Int) -> Int { stops.count(stop => stop.at == place) }
 
+// The microseconds from its departure until a boat stands at one of its stops. Piers that are level
+// with each other are served in the order that they're listed.
+pub spec fn Service.arrival(self, length: Int, zones: [SlowZone], stop: Int) -> Int {
+  require 0 <= stop < @stops.size
+
+  place = @stops[stop].at
+  @time_to(length, zones, place)
+    + @dwell() * (@stops_before(place) + stops_at(@stops[..stop], place))
+}
+
+// One of the boardings is at this pier, from the second of this arrival to the second of leaving.
+pub spec fn Service.is_listed(self, boardings: [Boarding], pier: Int, arrival: Int) -> Bool {
+  any boarding in boardings {
+    boarding.pier == pier
+      and boarding.first == arrival / micros_per_second
+      and boarding.last == (arrival + @dwell()) / micros_per_second
+  }
+}
+
 pub fn Service.height_at(self, speed: Speed) -> Height {
   claim succeeds == is_measured(@wakes, speed)
 
@@ -192,6 +211,20 @@ pub fn Service.trip(self, length: Meters, zones: [SlowZone], held: Int = 0) -> T
     result.duration == held + @running_time(zones, 0, length) + @dwell() * @stops.size
   }
 
+  // Every meter's wake is that of the speed that the boat has there.
+  claim if succeeds and @fits(length, zones) {
+    every leg in result.legs {
+      every meter in leg.span.from..leg.span.to { leg.speed == @speed_in(zones, meter) }
+    }
+  }
+
+  // It has one boarding for each stop, at the time that the boat gets there.
+  claim if succeeds and @fits(length, zones) {
+    result.boardings.size == @stops.size and every k, stop in @stops {
+      @is_listed(result.boardings, stop.pier, held + @arrival(length, zones, k))
+    }
+  }
+
   var trip = Trip { legs: [], boardings: [], duration: held }
   @board(if @direction is :outbound { 0 } else { length }, edit trip)
   parts = @parts(length, zones)
@@ -200,19 +233,35 @@ pub fn Service.trip(self, length: Meters, zones: [SlowZone], held: Int = 0) -> T
       trip.duration == held + @time_past(length, zones, @place_after(length, parts, i))
     }
 
-    speed = @speed_at(span.from, zones)
-    prove if @fits(length, zones) {
-      @time_to(length, zones, @exit(span))
-          == @time_to(length, zones, @entry(span)) + span.size() * pace(speed)
-        and @stops_before(@exit(span))
-          == @stops_before(@entry(span)) + stops_at(@stops, @entry(span))
-    } by {
-      one_leg(self, length, zones, span)
+    invariant if @fits(length, zones) {
+      trip.boardings.size
+        == @stops_before(@place_after(length, parts, i))
+          + stops_at(@stops, @place_after(length, parts, i))
     }
 
+    invariant if @fits(length, zones) {
+      every k, stop in @stops {
+        if @has_reached(@place_after(length, parts, i), stop) {
+          @is_listed(trip.boardings, stop.pier, held + @arrival(length, zones, k))
+        }
+      }
+    }
+
+    invariant if @fits(length, zones) {
+      every leg in trip.legs {
+        every meter in leg.span.from..leg.span.to { leg.speed == @speed_in(zones, meter) }
+      }
+    }
+
+    speed = @speed_at(span.from, zones)
+    proof if @fits(length, zones) { one_leg(self, length, zones, span) }
     trip.legs.push(Leg { span, speed, height: @height_at(speed), starts: trip.duration })
     trip.duration += span.size() * pace(speed)
     @board(if @direction is :outbound { span.to } else { span.from }, edit trip)
+  }
+
+  proof if @fits(length, zones) {
+    at_the_end(self, length, zones, @place_after(length, parts, parts.size))
   }
 
   trip
@@ -222,6 +271,17 @@ pub fn Service.trip(self, length: Meters, zones: [SlowZone], held: Int = 0) -> T
 fn Service.board(self, place: Meters, edit trip: Trip) {
   claim trip.legs == old trip.legs
   claim trip.duration == old trip.duration + @dwell() * stops_at(@stops, place)
+  claim trip.boardings.size == old trip.boardings.size + stops_at(@stops, place)
+  claim (old trip.boardings).is_prefix_of(trip.boardings)
+  claim every k, stop in @stops {
+    if stop.at == place {
+      @is_listed(
+        trip.boardings,
+        stop.pier,
+        old trip.duration + @dwell() * stops_at(@stops[..k], place),
+      )
+    }
+  }
 
   for k, stop in @stops {
     invariant trip.duration == old trip.duration + @dwell() * stops_at(@stops[..k], place)

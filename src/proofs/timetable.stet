@@ -20,6 +20,10 @@ spec fn Service.place_after(self, length: Int, parts: [Span], done: Int) -> Int 
   }
 }
 
+spec fn Service.has_reached(self, place: Int, stop: Stop) -> Bool {
+  if @direction is :outbound { stop.at <= place } else { stop.at >= place }
+}
+
 spec fn Service.is_uncut(self, zones: [SlowZone], span: Span) -> Bool {
   (every stop in @stops { stop.at <= span.from or span.to <= stop.at }) and every zone in zones {
     (zone.from_m <= span.from or span.to <= zone.from_m)
@@ -61,6 +65,10 @@ proof fn one_leg(service: Service, length: Int, zones: [SlowZone], span: Span) {
   claim service.time_to(length, zones, service.exit(span))
     == service.time_to(length, zones, service.entry(span))
       + span.size() * pace(service.speed_at(span.from, zones))
+  claim every meter in span.from..span.to {
+    service.speed_in(zones, meter) == service.speed_at(span.from, zones)
+  }
+
   claim service.stops_before(service.exit(span))
     == service.stops_before(service.entry(span)) + stops_at(service.stops, service.entry(span))
 
@@ -74,6 +82,14 @@ proof fn one_leg(service: Service, length: Int, zones: [SlowZone], span: Span) {
   }
 
   steady_run(service, zones, span, speed)
+}
+
+proof fn at_the_end(service: Service, length: Int, zones: [SlowZone], place: Int) {
+  require service.fits(length, zones),
+    place == if service.direction is :outbound { length } else { 0 }
+  claim service.stops_before(place) + stops_at(service.stops, place) == service.stops.size
+  claim service.time_past(length, zones, place)
+    == service.running_time(zones, 0, length) + service.dwell() * service.stops.size
 }
 
 // A zone's delay is the time that it adds to the trip.
