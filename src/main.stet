@@ -46,6 +46,8 @@ claim before report.plan_report(_, shown) {
   any propose(_, _) returned proposed { proposed == shown }
 }
 
+claim never uses io.save except [save_plan]
+
 // The ways that a run can fail. Each one holds the message for the user.
 type Failure = bad_input(Text) | lost_output(Text)
 
@@ -59,6 +61,9 @@ fn print(text: Str) {
 }
 
 fn run_simulate(survey_file: cli.File, options: SimulateOptions) -> u8 {
+  // A plan that the operator wrote is never simulated unless it can be carried out.
+  claim before simulate(surveyed, tried) { surveyed.accepts(tried) }
+
   survey = load(survey_file, source => Survey.read(source))
   plan = if options.plan is some(file) {
     load(file, source => survey.read_plan(source))
@@ -98,6 +103,9 @@ fn run_plan(survey_file: cli.File, options: PlanOptions) -> u8 {
 }
 
 fn save_plan(path: Path, plan: Plan) {
+  // The file holds this very plan.
+  claim before io.save(_, contents, _) { json.means(contents, plan) }
+
   io.save(path, json.pretty(json.encode(plan)) + "\n") catch e {
     fail Failure.lost_output("the plan wasn't saved: {e.unquoted()}")
   }

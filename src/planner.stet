@@ -36,10 +36,13 @@ pub fn propose(survey: Survey, preferences: Preferences) -> Plan {
     every day in simulate(survey, result).days { is_safe(day) }
   }
 
+  // It's a plan that `simulate --plan` accepts.
+  claim if succeeds { survey.accepts(result) }
   claim if succeeds and preferences.max_wall is some(most) { result.wall_length() <= most }
 
   search = Search { survey, preferences, limits: usable_limits(survey) }
   plan = search.best_layout().plan()
+  survey.check_plan(plan) catch _ { panic("a layout only makes plans that its survey accepts") }
   if not search.can_build(plan) { panic("the search only adds walls that can be built") }
   if not simulate(survey, plan).meets_limits() { fail NoPlan { closest: plan } }
   plan

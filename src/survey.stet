@@ -4,7 +4,7 @@ import time
 import ./banks { Banks, Reflection }
 import ./canal { Bank, Canal, Section }
 import ./piers { Berths, Pier }
-import ./plan { BankSection, Plan }
+import ./plan { BankSection, Plan, zones_fit }
 import ./timetable { BoardingSeconds, Direction, Service, Stop }
 import ./units { Name, Span, Speed }
 import ./wake_table { WakeTable, is_measured }
@@ -158,12 +158,35 @@ fn SurveyFile.service(self, entry: ServiceEntry) -> Service {
 
 // Reads a plan for this canal.
 pub fn Survey.read_plan(self, source: [u8]) -> Plan {
+  claim if succeeds { @accepts(result) }
+
   plan = decode<Plan>(source)
   @check_plan(plan)
   plan
 }
 
+// Whether a plan can be carried out on this canal, at speeds that were measured.
+pub spec fn Survey.accepts(self, plan: Plan) -> Bool {
+  zones_fit(plan.slow_zones, @canal.length())
+    and (every zone in plan.slow_zones {
+      every service in @services {
+        is_measured(service.wakes, min(service.speed, zone.speed_kmh))
+      }
+    })
+    and every i, wall in plan.absorbing_walls {
+      wall.to_m <= @canal.length()
+        and (every j in 0..i { are_apart(plan.absorbing_walls[j], wall) })
+        and every opening in @openings { are_apart(opening, wall) }
+    }
+}
+
+spec fn are_apart(a: BankSection, b: BankSection) -> Bool {
+  a.bank != b.bank or a.to_m <= b.from_m or b.to_m <= a.from_m
+}
+
 pub fn Survey.check_plan(self, plan: Plan) {
+  claim succeeds == @accepts(plan)
+
   check_inside("slow_zones", plan.slow_zones.map(zone => zone.span()), @canal)
   check_inside("absorbing_walls", plan.absorbing_walls.map(wall => wall.span()), @canal)
   for i, zone in plan.slow_zones {
