@@ -2,7 +2,7 @@
 // cheaper plan, but it doesn't have to be trusted: a whole simulation has the last word.
 import parallel
 import ./layout { Change, Layout, usable_limits }
-import ./pier_day { is_safe }
+import ./pier_day { PierDay, is_safe }
 import ./plan { Plan }
 import ./simulation { simulate, simulate_pier, simulate_pier_in_step }
 import ./survey { Survey }
@@ -36,6 +36,11 @@ pub fn propose(survey: Survey, preferences: Preferences) -> Plan {
     every day in simulate(survey, result).days { is_safe(day) }
   }
 
+  // The same from a passenger's side, without relying on the boardings that a pier's day lists.
+  claim if succeeds {
+    is_calm_at_every_stop(survey, result, simulate(survey, result).days)
+  }
+
   // It's a plan that `simulate --plan` accepts.
   claim if succeeds { survey.accepts(result) }
   claim if succeeds and preferences.max_wall is some(most) { result.wall_length() <= most }
@@ -46,6 +51,25 @@ pub fn propose(survey: Survey, preferences: Preferences) -> Plan {
   if not search.can_build(plan) { panic("the search only adds walls that can be built") }
   if not simulate(survey, plan).meets_limits() { fail NoPlan { closest: plan } }
   plan
+}
+
+// Whenever a timetabled boat stands at one of its piers, the waves there are within that pier's
+// limit.
+spec fn is_calm_at_every_stop(survey: Survey, plan: Plan, days: [PierDay]) -> Bool {
+  every service in survey.services {
+    every k, stop in service.stops {
+      arrives = service.arrival(survey.canal.length(), plan.slow_zones, k)
+      leaves = arrives + service.dwell()
+      every departure in service.departures {
+        every second in departure + arrives / micros_per_second
+            ..=departure + leaves / micros_per_second {
+          days.get(stop.pier) is some(day)
+            and day.heights.get(second) is some(height)
+            and height <= survey.piers[stop.pier].limit_cm.units
+        }
+      }
+    }
+  }
 }
 
 fn Search.best_layout(self) -> Layout {

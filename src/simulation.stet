@@ -1,9 +1,10 @@
 // Runs the timetable under a plan.
 import parallel
 import ./packet { Water }
-import ./pier_day { PierDay, is_safe }
+import ./pier_day { PierDay, has_window, is_safe }
 import ./plan { Plan }
 import ./survey { Survey }
+import ./timetable { micros_per_second }
 import ./trace { Trace }
 import ./units { Span }
 
@@ -15,6 +16,31 @@ pub fn simulate(survey: Survey, plan: Plan) -> Simulation {
   // Every pier is judged, and by its own limit.
   claim result.days.size == survey.piers.size
   claim every i, day in result.days { day.limit == survey.piers[i].limit_cm }
+
+  // Each service runs its own trip under this plan, and leaves on time.
+  claim result.traces.size == survey.services.size
+  claim every i, service in survey.services {
+    service.trip(survey.canal.length(), plan.slow_zones) returns trip
+      and trip == result.traces[i].trip
+  }
+
+  // Each stop of each departure is judged, for as long as the boat stands there.
+  claim if survey.accepts(plan) {
+    every service in survey.services {
+      every k, stop in service.stops {
+        every departure in service.departures {
+          has_window(
+            result.days[stop.pier].boardings,
+            departure
+              + service.arrival(survey.canal.length(), plan.slow_zones, k) / micros_per_second,
+            departure
+              + (service.arrival(survey.canal.length(), plan.slow_zones, k) + service.dwell())
+                / micros_per_second,
+          )
+        }
+      }
+    }
+  }
 
   traces = trace_services(survey, plan, survey.canal.span, _ => 0)
   days = parallel.filled_by(survey.piers.size, pier => PierDay(survey, traces, pier))

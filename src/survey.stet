@@ -57,6 +57,9 @@ pub data Survey {
   // How long one wake takes to run past a place.
   wake_seconds: WakeSeconds,
 }
+  where every service in services {
+    every stop in service.stops { 0 <= stop.pier < piers.size and stop.at <= canal.length() }
+  }
 
 // Why a survey or a plan is refused.
 pub data Refusal { message: Text }

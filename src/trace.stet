@@ -34,6 +34,7 @@ pub fn Trace.new(
   part: Span,
 ) -> Trace {
   claim result.endings.size == result.released
+  claim result.trip == old trip
 
   var releases = List<Release>()
   for leg in trip.legs {
