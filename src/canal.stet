@@ -24,8 +24,12 @@ pub type Side = right_bank | ahead | left_bank | behind
 // The water between two sections, which is as deep as their average.
 pub data Reach { span: Span, start: Crossing, end: Crossing, outline: Quad, depth: F64 }
 
-// The reaches are in order, and each begins where the one before it ends.
 pub type Canal { pub readonly reaches: List<Reach>, pub readonly span: Span }
+  // The reaches cover the canal in order, and each begins where the one before it ends.
+  claim @reaches.size > 0
+    and @reaches[0].span.from == @span.from == 0
+    and @reaches[@reaches.size - 1].span.to == @span.to
+  claim every i in 1..@reaches.size { @reaches[i - 1].span.to == @reaches[i].span.from }
 
 // Each index is that of the later of two sections.
 pub type OutlineError =
@@ -86,6 +90,7 @@ pub fn Canal.length(self) -> Meters { @span.to }
 // Returns the index of the reach that covers a meter of the canal.
 pub fn Canal.reach_at(self, meter: Int) -> Int {
   require @span.has(meter)
+  claim 0 <= result < @reaches.size and @reaches[result].span.has(meter)
 
   @reaches.partition_point(reach => reach.span.to <= meter)
 }

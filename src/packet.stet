@@ -44,6 +44,14 @@ pub fn Packet.new(
 // Follows the packet to its end. Before each straight move, `watch` gets the packet and the
 // distance that it's about to go.
 pub fn Packet.follow(edit self, water: Water, watch: fn(Packet, F64)) -> Ending {
+  // It only leaves from a reach at an end of the canal, or at an opening.
+  claim if result.fate is :gone {
+    @reach == 0
+      or @reach == water.canal.reaches.size - 1
+      or @is_at_opening(water, :left)
+      or @is_at_opening(water, :right)
+  }
+
   while @energy > @faded_at {
     outline = water.canal.reaches[@reach].outline
     exit = outline.exit(@position, @heading)
@@ -64,6 +72,10 @@ pub fn Packet.follow(edit self, water: Water, watch: fn(Packet, F64)) -> Ending 
   }
 
   Ending { fate: :faded, time: @time }
+}
+
+spec fn Packet.is_at_opening(self, water: Water, bank: Bank) -> Bool {
+  water.banks.at(bank, water.canal.reaches[@reach].meter_at(bank, @position)) is :opening
 }
 
 // How far it would go in open water before it faded. Energy under a microjoule counts as none.

@@ -24,6 +24,12 @@ pub fn simulate(survey: Survey, plan: Plan) -> Simulation {
       and trip == result.traces[i].trip
   }
 
+  // Every meter of every trip releases two packets, and each has one ending for the census to
+  // count.
+  claim if survey.accepts(plan) {
+    every trace in result.traces { trace.endings.size == 2 * survey.canal.length() }
+  }
+
   // Each stop of each departure is judged, for as long as the boat stands there.
   claim if survey.accepts(plan) {
     every service in survey.services {

@@ -211,6 +211,12 @@ pub fn Service.trip(self, length: Meters, zones: [SlowZone], held: Int = 0) -> T
     result.duration == held + @running_time(zones, 0, length) + @dwell() * @stops.size
   }
 
+  // Its legs are in the canal, and add up to its length.
+  claim if succeeds and @fits(length, zones) {
+    result.legs.sum(leg => leg.span.size()) == length
+      and every leg in result.legs { leg.span.to <= length }
+  }
+
   // Every meter's wake is that of the speed that the boat has there.
   claim if succeeds and @fits(length, zones) {
     every leg in result.legs {
@@ -251,6 +257,12 @@ pub fn Service.trip(self, length: Meters, zones: [SlowZone], held: Int = 0) -> T
       every leg in trip.legs {
         every meter in leg.span.from..leg.span.to { leg.speed == @speed_in(zones, meter) }
       }
+    }
+
+    invariant if @fits(length, zones) {
+      trip.legs.sum(leg => leg.span.size())
+          == (@place_after(length, parts, i) - @place_after(length, parts, 0)).abs()
+        and every leg in trip.legs { leg.span.to <= length }
     }
 
     speed = @speed_at(span.from, zones)

@@ -33,11 +33,15 @@ pub fn Trace.new(
   direction: Direction,
   part: Span,
 ) -> Trace {
+  // Two packets are released in each meter that the boat runs, and each is followed to one ending.
+  claim result.released == 2 * (old trip).legs.sum(leg => shared_meters(leg.span, part))
   claim result.endings.size == result.released
   claim result.trip == old trip
 
   var releases = List<Release>()
-  for leg in trip.legs {
+  for i, leg in trip.legs {
+    invariant releases.size == 2 * trip.legs[..i].sum(done => shared_meters(done.span, part))
+
     if leg.span.overlap(part) is some(span) { shed(survey, leg, direction, span, edit releases) }
   }
 
@@ -57,15 +61,24 @@ pub fn Trace.new(
   Trace { trip, released: releases.size, endings, exposures, sources }
 }
 
+pub spec fn shared_meters(a: Span, b: Span) -> Int { max(min(a.to, b.to) - max(a.from, b.from), 0) }
+
 // In each meter, a boat sheds one packet to each side. The waves of its wake take turns.
 fn shed(survey: Survey, leg: Leg, direction: Direction, span: Span, edit releases: List<Release>) {
+  claim releases.size == old releases.size + 2 * span.size()
+
   for index in survey.canal.reach_at(span.from)..=survey.canal.reach_at(span.to - 1) {
+    invariant releases.size
+      == old releases.size + 2 * max(survey.canal.reaches[index].span.from - span.from, 0)
+
     reach = survey.canal.reaches[index]
     meters = reach.span.overlap(span) else panic("this reach covers a meter of the span")
     rays = wake(leg.speed, leg.height, reach.depth, F64(survey.wake_seconds))
     ahead = if direction is :outbound { reach.course() } else { -reach.course() }
     port = vec2(-ahead.y, ahead.x)
     for meter in meters.from..meters.to {
+      invariant releases.size == old releases.size + 2 * (meter - span.from)
+
       ray = rays[meter % rays.size]
       position = reach.crossing_at(F64(meter) + 0.5).middle()
       time = leg.time_at(meter, direction)
