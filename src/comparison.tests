@@ -1,0 +1,51 @@
+// Compares the simulation with the full model, on canals that bend and change depth.
+import json
+import ./census { Census }
+import ./full_model { Model }
+import ./samples { small_json }
+import ./simulation { simulate }
+import ./survey { Survey }
+import ./written { Strip, Zone }
+
+// It has sharp bends, shoals that turn waves back, piers on both banks and trips past midnight.
+const bends_json: Str = embed "../test/bends.json"
+
+fn compare(survey_json: Str, plan: written.Plan) {
+  model = Model(json.decode_strict<written.Survey>(survey_json), plan)
+  survey = Survey.read(survey_json)
+  simulation = simulate(survey, survey.read_plan(json.encode(plan)))
+  for pier, day in simulation.days {
+    expect day.boardings.map(window => (window.first, window.last)) == model.berths[pier].boardings
+
+    // The simulation rounds up to a millimeter. It also takes a packet's energy from the middle of
+    // each second, which is up to 0.04% low in height at a half-life of 5 s, and drops fractions of
+    // a microjoule.
+    heights = model.heights(pier)
+    for second in 0..max(heights.size, day.heights.size) {
+      (found, expected) = (F64(day.heights.get(second) else 0), heights.get(second) else 0.0)
+      expect 0.9996 * expected - 0.25 <= found <= expected + 1.01
+    }
+  }
+
+  census = Census(survey.services, simulation.traces)
+  expect census.released == model.released
+  expect model.traveling.at_least <= census.traveling <= model.traveling.at_most
+  expect model.gone.at_least <= census.gone <= model.gone.at_most
+}
+
+test "the small survey matches the full model" { compare(small_json, written.Plan {}) }
+
+test "a canal with sharp bends and shoals matches the full model, with or without a plan" {
+  measures = written.Plan {
+    slow_zones: [
+      Zone { from_m: 60, to_m: 100, speed_kmh: 20.0 },
+      Zone { from_m: 21, to_m: 60, speed_kmh: 9.35 },
+    ],
+    absorbing_walls: [
+      Strip { bank: "right", from_m: 20, to_m: 70 },
+      Strip { bank: "left", from_m: 81, to_m: 110 },
+    ],
+  }
+
+  compare(bends_json, each(written.Plan {}, measures))
+}
