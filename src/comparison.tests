@@ -1,6 +1,8 @@
 // Compares the simulation with the full model, on canals that bend and change depth.
 import json
+import random
 import ./census { Census }
+import ./drawn
 import ./full_model { Model }
 import ./samples { small_json }
 import ./simulation { simulate }
@@ -11,9 +13,9 @@ import ./written { Strip, Zone }
 const bends_json: Str = embed "../test/bends.json"
 
 fn compare(survey_json: Str, plan: written.Plan) {
-  model = Model(json.decode_strict<written.Survey>(survey_json), plan)
   survey = Survey.read(survey_json)
   simulation = simulate(survey, survey.read_plan(json.encode(plan)))
+  model = Model(json.decode_strict<written.Survey>(survey_json), plan)
   for pier, day in simulation.days {
     expect day.boardings.map(window => (window.first, window.last)) == model.berths[pier].boardings
 
@@ -48,4 +50,10 @@ test "a canal with sharp bends and shoals matches the full model, with or withou
   }
 
   compare(bends_json, each(written.Plan {}, measures))
+}
+
+test "a drawn survey matches the full model, under a drawn plan" (seed: u64) {
+  var rng = random.new(seed)
+  survey = drawn.survey(edit rng, [0, 7 * 3600, 24 * 3600 - 60][rng.below(3)])
+  compare(json.encode(survey), drawn.plan(edit rng, survey))
 }

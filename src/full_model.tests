@@ -62,7 +62,10 @@ pub fn Model.new(take survey: Survey, take plan: Plan) -> Model {
 // A pier's wave height in each second from midnight, in millimeters.
 pub fn Model.heights(self, pier: Int) -> List<F64> {
   berth = @berths[pier]
-  area = sides(berth.corners).sum(((from, to)) => from.cross(to)).abs() / 2.0
+  area = sides(berth.corners.map(corner => corner - berth.corners[0]))
+      .sum(((from, to)) => from.cross(to))
+      .abs()
+    / 2.0
   var heights = List.filled(berth.joules.size + @survey.wake_s, 0.0)
   for second in (berth.joules.find_where(joules => joules > 0.0) else heights.size)..heights.size {
     recent = berth.joules[max(second + 1 - @survey.wake_s, 0)..min(second + 1, berth.joules.size)]

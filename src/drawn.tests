@@ -1,0 +1,128 @@
+// Draws surveys and plans at random. Each is valid, and small enough for the full model.
+import math { tau }
+import random { Rng }
+import ./full_model { places }
+import ./written { Boat, Pier, Plan, Row, Section, Service, Strip, Survey, Zone }
+
+// The first boats leave up to a minute after `opens`, which is in seconds since midnight.
+pub fn survey(edit rng: Rng, opens: Int) -> Survey {
+  var drawn = Survey { sections: sections(edit rng), piers: [], boats: [], services: [] }
+  length = length_of(drawn)
+  for _ in 0..between(edit rng, 0, 2) { drawn.openings.push(strip(edit rng, length, 15)) }
+  for i in 0..between(edit rng, 1, 3) {
+    Strip { bank, from_m, to_m } = strip(edit rng, length, 25)
+    limit_cm = F64(between(edit rng, 80, 300)) / 10.0
+    width_m = fraction(edit rng, 1.0, 8.0)
+    drawn.piers.push(Pier { name: "Pier {i}", bank, from_m, to_m, limit_cm, width_m })
+  }
+
+  for i in 0..2 {
+    drawn.boats.push(Boat { name: "Boat {i}", wakes: wakes(edit rng) })
+  }
+
+  for i in 0..between(edit rng, 1, 2) {
+    added = service(edit rng, drawn, "Service {i}", opens)
+    drawn.services.push(added)
+  }
+
+  plain = between(edit rng, 300, 1000)
+  drawn.wall_reflection = F64(plain) / 1000.0
+  drawn.absorber_reflection = F64(between(edit rng, 0, plain)) / 1000.0
+  drawn.half_life_s = fraction(edit rng, 5.0, 15.0)
+  drawn.wake_s = between(edit rng, 1, 20)
+  drawn
+}
+
+pub fn plan(edit rng: Rng, drawn: Survey) -> Plan {
+  slowest =
+    drawn.boats.map(boat => hundredths(boat.wakes[0].speed_kmh)).max() else panic("it has boats")
+  var measures = Plan {}
+  for _ in 0..between(edit rng, 0, 4) {
+    Strip { from_m, to_m, .. } = strip(edit rng, length_of(drawn), 40)
+    if measures.slow_zones.all(zone => zone.to_m <= from_m or to_m <= zone.from_m) {
+      speed_kmh = F64(between(edit rng, slowest, 2000)) / 100.0
+      measures.slow_zones.push(Zone { from_m, to_m, speed_kmh })
+    }
+
+    wall = strip(edit rng, length_of(drawn), 40)
+    if (drawn.openings + measures.absorbing_walls).all(other => are_apart(wall, other)) {
+      measures.absorbing_walls.push(wall)
+    }
+  }
+
+  measures
+}
+
+pub fn are_apart(a: Strip, b: Strip) -> Bool {
+  a.bank != b.bank or a.to_m <= b.from_m or b.to_m <= a.from_m
+}
+
+pub fn length_of(drawn: Survey) -> Int { places(drawn).last() else panic("it has sections") }
+
+// A canal that runs any way from a point in Bangkok's map grid, and turns up to 35 degrees at a
+// time.
+fn sections(edit rng: Rng) -> List<Section> {
+  var found = List<Section>(), x = 660_000.0, y = 1_520_000.0, course = fraction(edit rng, 0.0, tau)
+  for _ in 0..between(edit rng, 2, 5) {
+    turn = fraction(edit rng, -0.6, 0.6)
+    facing = course + turn / 2.0 + fraction(edit rng, -0.15, 0.15)
+    half_width = fraction(edit rng, 3.0, 9.0)
+    (dx, dy) = (-facing.sin() * half_width, facing.cos() * half_width)
+    depth_m = 0.3 * F64.pow(20.0, rng.float())
+    found.push(Section { left: [x + dx, y + dy], right: [x - dx, y - dy], depth_m })
+    course += turn
+    gap = fraction(edit rng, 20.0, 35.0)
+    x += gap * course.cos()
+    y += gap * course.sin()
+  }
+
+  found
+}
+
+// The heights mostly rise with the speed, but not always.
+fn wakes(edit rng: Rng) -> List<Row> {
+  var rows = List<Row>(), speed = between(edit rng, 500, 1000)
+  for i in 0..between(edit rng, 1, 4) {
+    height_cm = F64(between(edit rng, 60 * i, 100 + 140 * i)) / 10.0
+    rows.push(Row { speed_kmh: F64(speed) / 100.0, height_cm })
+    speed += between(edit rng, 200, 700)
+  }
+
+  rows
+}
+
+fn service(edit rng: Rng, drawn: Survey, take name: Text, opens: Int) -> Service {
+  boat = drawn.boats[between(edit rng, 0, 1)]
+  slowest = hundredths(boat.wakes[0].speed_kmh)
+  fastest = hundredths(boat.wakes[boat.wakes.size - 1].speed_kmh)
+  var stops = drawn.piers.map(pier => pier.name)
+  rng.shuffle(edit stops)
+  stops.truncate(between(edit rng, 0, 4))
+  Service {
+    name,
+    boat: boat.name,
+    direction: ["outbound", "inbound"][between(edit rng, 0, 1)],
+    speed_kmh: F64(min(between(edit rng, slowest, 2 * fastest - slowest), fastest)) / 100.0,
+    stops,
+    boarding_s: between(edit rng, 1, 40),
+    departures: List.filled_by(
+      between(edit rng, 1, 2),
+      _ => clock(opens + between(edit rng, 0, 59)),
+    ),
+  }
+}
+
+// Some strips reach an end of the canal.
+fn strip(edit rng: Rng, length: Int, longest: Int) -> Strip {
+  from_m = max(between(edit rng, -5, length - 1), 0)
+  to_m = min(from_m + between(edit rng, 1, longest), length)
+  Strip { bank: ["left", "right"][between(edit rng, 0, 1)], from_m, to_m }
+}
+
+fn clock(second: Int) -> Text {
+  [second / 3600, second / 60 % 60, second % 60].map(part => part.zero_pad(2)).join(":")
+}
+
+fn hundredths(kmh: F64) -> Int { (100.0 * kmh).round().to_int() else panic("it's finite") }
+fn between(edit rng: Rng, low: Int, high: Int) -> Int { low + rng.below(high - low + 1) }
+fn fraction(edit rng: Rng, low: F64, high: F64) -> F64 { low + (high - low) * rng.float() }
