@@ -1,6 +1,11 @@
 // These tests run the real main on a simulated machine.
+import json
+import random
 import server/scenarios { CommandResult, check_all_or_nothing, read_file, run_command, write_file }
+import ./drawn
+import ./full_model { Model }
 import ./samples { small_json }
+import ./written { Service, Zone }
 
 fn with_tool(scene: fn()) {
   scenarios.run(main, autostart: false, files: [("canal.json", small_json)], scene)
@@ -137,4 +142,97 @@ test "whatever fails, the saved plan is the old one or the new one" with scenari
     write_file("plan.json", "\{}")
     check_all_or_nothing("plan canal.json --step 1000 --out plan.json")
   })
+}
+
+test "a drawn survey's plan can be carried out, calms every boarding and shows its true minutes" (
+  seed: u64,
+) with scenarios {
+  var rng = random.new(seed)
+  survey = drawn.survey(edit rng, 0)
+  step = 10 + rng.below(40)
+  max_wall = [0, rng.below(100), 1000][rng.below(3)]
+  options = "--step {step} --max-wall {max_wall} --wall-per-minute {[1, 300, 5000][rng.below(3)]}"
+  with_tool(() => {
+    write_file("drawn.json", json.encode(survey))
+    proposed = run_command("plan drawn.json --out plan.json {options}")
+    if proposed.stdout.starts_with("No plan was found") {
+      expect proposed.exit_code == 1 and read_file("plan.json") is none
+
+      // The search may miss a plan, but never one as plain as a single limit everywhere.
+      for boat in survey.boats {
+        if survey.services.all(service => service.boat != boat.name) { continue }
+        for row in boat.wakes {
+          zone = Zone { from_m: 0, to_m: drawn.length_of(survey), speed_kmh: row.speed_kmh }
+          write_file("slow.json", json.encode(written.Plan { slow_zones: [zone] }))
+          expect run_command("simulate drawn.json --plan slow.json").exit_code != 0
+        }
+      }
+
+      return
+    }
+
+    replayed = run_command("simulate drawn.json --plan plan.json")
+    expect proposed.exit_code == 0 and replayed.exit_code == 0
+    expect proposed.stdout.ends_with(replayed.stdout)
+
+    plan = json.decode_strict<written.Plan>(read_file("plan.json") else panic("it was saved"))
+    expect plan.absorbing_walls.sum(wall => wall.to_m - wall.from_m) <= max_wall
+    expect_calm(survey, plan)
+    expect_minutes(survey, plan, proposed.stdout)
+  })
+}
+
+fn expect_calm(survey: written.Survey, plan: written.Plan) {
+  model = Model(survey, plan)
+  for i, pier in survey.piers {
+    heights = model.heights(i)
+    for (first, last) in model.berths[i].boardings {
+      // This allows for the same rounding as comparison.tests does.
+      for second in first..=last {
+        expect 0.9996 * (heights.get(second) else 0.0) - 0.25 <= 10.0 * pier.limit_cm
+      }
+    }
+  }
+}
+
+fn expect_minutes(survey: written.Survey, plan: written.Plan, printed: Text) {
+  if plan == written.Plan {} { return }
+  for zone in plan.slow_zones {
+    added = survey.services.map(service => minutes_lost(service, zone))
+    row = row_starting(printed, "Slow to {zone.speed_kmh} km/h {zone.from_m} m {zone.to_m} m ")
+    expect is_shown(added.min() else panic("it has services"), row[0])
+    expect is_shown(
+      added.max() else panic("it has services"),
+      if row[1] == "to" { row[2] } else { row[0] },
+    )
+  }
+
+  for service in survey.services {
+    added = plan.slow_zones.sum(zone => minutes_lost(service, zone))
+    usual = 0.06 * F64(drawn.length_of(survey)) / service.speed_kmh
+      + F64(service.stops.size * service.boarding_s) / 60.0
+    row = row_starting(printed, "{service.name} ")
+    expect is_shown(added, row[0]) and is_shown(usual + added, row[1])
+  }
+}
+
+fn minutes_lost(service: Service, zone: Zone) -> F64 {
+  kilometers = F64(zone.to_m - zone.from_m) / 1000.0
+  60.0 * max(kilometers / zone.speed_kmh - kilometers / service.speed_kmh, 0.0)
+}
+
+// Minutes have two decimals, and each meter's time is rounded down to a microsecond.
+fn is_shown(minutes: F64, cell: Text) -> Bool {
+  cell.to_float() is some(shown) and shown.is_near(minutes, 0.00501)
+}
+
+// The remaining words of the row that starts with these ones.
+fn row_starting(printed: Text, start: Text) -> List<Text> {
+  for line in printed.lines() {
+    if line.words().list().join(" ").strip_prefix(start) is some(rest) {
+      return rest.words().map(word => copy word)
+    }
+  }
+
+  panic("the report has this row")
 }
