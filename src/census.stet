@@ -67,6 +67,9 @@ fn Census.add_trip(edit self, endings: [Ending], elapsed: F64) {
 }
 
 fn status(ending: Ending, elapsed: F64) -> Status {
+  claim (result is :traveling) == (ending.time > elapsed)
+  claim if result is not :traveling { (result is :gone) == (ending.fate is :gone) }
+
   if ending.time > elapsed { return :traveling }
   match ending.fate {
     :faded => :faded

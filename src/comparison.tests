@@ -52,6 +52,14 @@ test "a canal with sharp bends and shoals matches the full model, with or withou
   compare(bends_json, each(written.Plan {}, measures))
 }
 
+test "a whole day of long stops and slowly fading waves matches the full model" {
+  day_json = bends_json
+    .replace("23:59:21", "00:00")
+    .replace(`"boarding_s": 9`, `"boarding_s": 3600`)
+    .replace(`"half_life_s": 11`, `"half_life_s": 600`)
+  compare(day_json, written.Plan {})
+}
+
 test "a drawn survey matches the full model, under a drawn plan" (seed: u64) {
   var rng = random.new(seed)
   survey = drawn.survey(edit rng, [0, 7 * 3600, 24 * 3600 - 60][rng.below(3)])
