@@ -1,3 +1,6 @@
+import json
+import random
+import ./drawn
 import ./samples { small }
 import ./wake_table { Measurement }
 
@@ -51,4 +54,37 @@ test "any layout makes a plan that the survey accepts" (step: Step, picks: List<
   }
 
   survey.check_plan(layout.plan())
+}
+
+test "walls on opposite banks aren't joined" {
+  layout = Layout(small(), 100).changed(:set_lining(0, true)).changed(:set_lining(5, true))
+  expect layout.plan().absorbing_walls == [
+    BankSection { bank: :left, from_m: 0, to_m: 100 },
+    BankSection { bank: :right, from_m: 100, to_m: 130 },
+  ]
+}
+
+test "any layout of a drawn survey makes a plan that it accepts, on the step's grid" (seed: u64) {
+  var rng = random.new(seed)
+  survey = Survey.read(json.encode(drawn.survey(edit rng, 0)))
+  step = 1 + rng.below(40)
+  limits = usable_limits(survey)
+  var layout = Layout(survey, step)
+  for edit stretch in layout.stretches { stretch.limit = limits.get(rng.below(limits.size + 1)) }
+  for edit panel in layout.panels { panel.is_lined = rng.below(2) == 0 }
+  survey.check_plan(layout.plan())
+
+  lined = layout.fully_lined().plan()
+  survey.check_plan(lined)
+  for bank in Bank.all {
+    for meter in 0..survey.canal.length() {
+      expect (lined.absorbing_walls + survey.openings).any(
+        section => section.bank == bank and section.span().has(meter)
+      )
+    }
+  }
+
+  for zone in lined.slow_zones {
+    expect zone.from_m % step == 0 and (zone.to_m % step == 0 or zone.to_m == survey.canal.length())
+  }
 }
