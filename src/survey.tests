@@ -1,4 +1,4 @@
-import ./samples { small, small_with }
+import ./samples { small, small_json, small_with }
 
 fn complaint(before: Str, after: Str) -> Text {
   _ = small_with(before, after) catch e { return e.message }
@@ -77,4 +77,20 @@ test "the walls reflect as much as the survey says" {
   banks = survey.banks(Plan { absorbing_walls: [BankSection { bank: :right, from_m: 0, to_m: 9 }] })
   expect banks.at(:right, 8) == :wall(0.6)
   expect banks.at(:right, 9) == :wall(0.95) and banks.at(:left, 8) == :wall(0.95)
+}
+
+test "the half-life is 30 s unless it's given" {
+  survey = small_with(`"half_life_s": 15`, `"wake_s": 10`)
+  expect (-30.0 / survey.lifetime).exp().is_near(0.5, 1e-12)
+}
+
+test "a name that could mean two boats or two services is refused, and so is an empty timetable" {
+  boat = `{"name": "Ferry", "wakes": [{"speed_kmh": 18, "height_cm": 1}]}`
+  expect complaint(`"boats": [`, "\"boats\": [{boat},") == `two boats are named "Ferry"`
+  expect complaint(`"name": "Back"`, `"name": "Out"`) == `two services are named "Out"`
+
+  (start, _) = small_json.cut_text(`"services"`)
+  expect Survey.read(start + `"services": []}`) fails Refusal {
+    message: "the timetable has no services",
+  }
 }
