@@ -93,7 +93,7 @@ fn Packet.travel(edit self, distance: F64, lifetime: F64) {
 
 // Returns false if the packet leaves through an opening.
 fn Packet.strike(edit self, water: Water, bank: Bank, edge: Edge) -> Bool {
-  // It's the wall at the place that's struck whose share is kept.
+  // It keeps the share that the wall at this meter sends back.
   claim match water.banks.at(bank, water.canal.reaches[@reach].meter_at(bank, @position)) {
     :wall(reflection) => result and @energy == old @energy * reflection.units / 1000
     :opening => not result

@@ -46,10 +46,8 @@ pub fn UnmeasuredSpeed.message(self) -> Text {
 
 // The microseconds that a meter takes.
 pub fn pace(speed: Speed) -> Int {
-  // A kilometer at this pace and speed makes an hour, less under a microsecond for each meter.
-  claim 1000 * result * speed.units
-    <= 100 * 3600 * micros_per_second
-    < 1000 * (result + 1) * speed.units
+  // It's rounded down. A speed's unit is 10 m an hour.
+  claim 0 <= 3600 * micros_per_second - result * 10 * speed.units < 10 * speed.units
 
   360_000_000 / speed.units
 }
@@ -69,10 +67,12 @@ pub spec fn Service.running_time(self, zones: [SlowZone], from: Int, to: Int) ->
 // The microseconds that a boat stands at each stop.
 pub spec fn Service.dwell(self) -> Int { @boarding_seconds * micros_per_second }
 
+// The stops and the zones are in the canal, and the zones are apart.
 pub spec fn Service.fits(self, length: Int, zones: [SlowZone]) -> Bool {
   zones_fit(zones, length) and every stop in @stops { stop.at <= length }
 }
 
+// The running time to a place, from the end at which the boat enters.
 pub spec fn Service.time_to(self, length: Int, zones: [SlowZone], place: Int) -> Int {
   if @direction is :outbound {
     @running_time(zones, 0, place)
@@ -172,7 +172,6 @@ fn Service.parts(self, length: Meters, zones: [SlowZone]) -> List<Span> {
   var cuts: List<Meters> = [0, length]
   for stop in @stops { cuts.push(stop.at) }
   for zone in zones { cuts.extend([zone.from_m, zone.to_m]) }
-  prove cuts.has(0) and cuts.has(length)
   prove every stop in @stops { cuts.has(stop.at) }
   prove every zone in zones { cuts.has(zone.from_m) and cuts.has(zone.to_m) }
   prove if @fits(length, zones) {
@@ -180,19 +179,6 @@ fn Service.parts(self, length: Meters, zones: [SlowZone]) -> List<Span> {
   }
 
   spans = Span.between(cuts)
-  prove every span in spans { @is_uncut(zones, span) }
-  prove if @fits(length, zones) {
-    every span in spans { span.to <= length }
-  }
-
-  prove if @fits(length, zones) {
-    if spans.is_empty() {
-      length == 0
-    } else {
-      spans[0].from == 0 and spans[spans.size - 1].to == length
-    }
-  }
-
   if @direction is :outbound { spans } else { spans.reversed() }
 }
 
@@ -236,33 +222,7 @@ pub fn Service.trip(self, length: Meters, zones: [SlowZone], held: Int = 0) -> T
   parts = @parts(length, zones)
   for i, span in parts {
     invariant if @fits(length, zones) {
-      trip.duration == held + @time_past(length, zones, @place_after(length, parts, i))
-    }
-
-    invariant if @fits(length, zones) {
-      trip.boardings.size
-        == @stops_before(@place_after(length, parts, i))
-          + stops_at(@stops, @place_after(length, parts, i))
-    }
-
-    invariant if @fits(length, zones) {
-      every k, stop in @stops {
-        if @has_reached(@place_after(length, parts, i), stop) {
-          @is_listed(trip.boardings, stop.pier, held + @arrival(length, zones, k))
-        }
-      }
-    }
-
-    invariant if @fits(length, zones) {
-      every leg in trip.legs {
-        every meter in leg.span.from..leg.span.to { leg.speed == @speed_in(zones, meter) }
-      }
-    }
-
-    invariant if @fits(length, zones) {
-      trip.legs.sum(leg => leg.span.size())
-          == (@place_after(length, parts, i) - @place_after(length, parts, 0)).abs()
-        and every leg in trip.legs { leg.span.to <= length }
+      @has_run_to(length, zones, held, trip, @place_after(length, parts, i))
     }
 
     speed = @speed_at(span.from, zones)
@@ -295,9 +255,7 @@ fn Service.board(self, place: Meters, edit trip: Trip) {
     }
   }
 
-  for k, stop in @stops {
-    invariant trip.duration == old trip.duration + @dwell() * stops_at(@stops[..k], place)
-
+  for stop in @stops {
     if stop.at != place { continue }
     first = trip.duration / micros_per_second
     trip.duration += @boarding_seconds * micros_per_second

@@ -39,9 +39,7 @@ pub fn Trace.new(
   claim result.trip == old trip
 
   var releases = List<Release>()
-  for i, leg in trip.legs {
-    invariant releases.size == 2 * trip.legs[..i].sum(done => shared_meters(done.span, part))
-
+  for leg in trip.legs {
     if leg.span.overlap(part) is some(span) { shed(survey, leg, direction, span, edit releases) }
   }
 

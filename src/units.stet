@@ -47,12 +47,10 @@ pub fn Span.between(take cuts: List<Meters>) -> List<Span> {
 
   cuts.sort()
   cuts.dedup()
-  prove every cut in old cuts { cuts.has(cut) }
   prove every cut in old cuts { cuts[0] <= cut <= cuts[cuts.size - 1] }
   var spans = List<Span>()
   for i in 1..cuts.size {
     invariant spans.size == i - 1
-    invariant every k, span in spans { span.from == cuts[k] and span.to == cuts[k + 1] }
 
     spans.push(Span { from: cuts[i - 1], to: cuts[i] })
   }

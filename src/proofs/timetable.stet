@@ -24,6 +24,7 @@ spec fn Service.has_reached(self, place: Int, stop: Stop) -> Bool {
   if @direction is :outbound { stop.at <= place } else { stop.at >= place }
 }
 
+// No stop, and no end of a zone, is inside the span.
 spec fn Service.is_uncut(self, zones: [SlowZone], span: Span) -> Bool {
   (every stop in @stops { stop.at <= span.from or span.to <= stop.at }) and every zone in zones {
     (zone.from_m <= span.from or span.to <= zone.from_m)
@@ -31,6 +32,7 @@ spec fn Service.is_uncut(self, zones: [SlowZone], span: Span) -> Bool {
   }
 }
 
+// The parts follow each other from the boat's end of the canal to the other.
 spec fn Service.is_route(self, length: Int, zones: [SlowZone], parts: [Span]) -> Bool {
   (every i, span in parts {
     span.to <= length and @entry(span) == @place_after(length, parts, i) and @is_uncut(zones, span)
@@ -40,6 +42,30 @@ spec fn Service.is_route(self, length: Int, zones: [SlowZone], parts: [Span]) ->
 // The microseconds from its departure until a boat has reached a place, and made any stops there.
 spec fn Service.time_past(self, length: Int, zones: [SlowZone], place: Int) -> Int {
   @time_to(length, zones, place) + @dwell() * (@stops_before(place) + stops_at(@stops, place))
+}
+
+// The trip is right as far as this place, with any stops there.
+spec fn Service.has_run_to(
+  self,
+  length: Int,
+  zones: [SlowZone],
+  held: Int,
+  trip: Trip,
+  place: Int,
+) -> Bool {
+  trip.duration == held + @time_past(length, zones, place)
+    and trip.boardings.size == @stops_before(place) + stops_at(@stops, place)
+    and (every k, stop in @stops {
+      if @has_reached(place, stop) {
+        @is_listed(trip.boardings, stop.pier, held + @arrival(length, zones, k))
+      }
+    })
+    and trip.legs.sum(leg => leg.span.size())
+      == (if @direction is :outbound { place } else { length - place })
+    and every leg in trip.legs {
+      leg.span.to <= length
+        and every meter in leg.span.from..leg.span.to { leg.speed == @speed_in(zones, meter) }
+    }
 }
 
 proof fn speed_outside(service: Service, zones: [SlowZone], meter: Int) {
@@ -53,12 +79,14 @@ proof fn speed_inside(service: Service, length: Int, zones: [SlowZone], i: Int, 
 
   earlier = zones[..zones.size - 1]
   if i == earlier.size {
+    // No earlier zone shares this meter.
     speed_outside(service, earlier, meter)
   } else {
     speed_inside(service, length, earlier, i, meter)
   }
 }
 
+// An uncut span is run at one speed, and without stopping.
 proof fn one_leg(service: Service, length: Int, zones: [SlowZone], span: Span) {
   require zones.size <= 1 << 48
   require zones_fit(zones, length), span.to <= length, service.is_uncut(zones, span)
@@ -76,8 +104,6 @@ proof fn one_leg(service: Service, length: Int, zones: [SlowZone], span: Span) {
   prove every meter in span.from..span.to { service.speed_in(zones, meter) == speed } by {
     if zones.find_where(zone => zone.span().has(span.from)) is some(i) {
       speed_inside(service, length, zones, i, meter)
-    } else {
-      speed_outside(service, zones, meter)
     }
   }
 
