@@ -14,13 +14,17 @@
 2. A reflection never adds energy, and nor does anything else that happens to a packet.
 3. A speed outside a boat's measured table is refused. No wake height is guessed beyond the table.
 4. A proposed plan meets every pier's wave limit during boarding, in the timetable as that plan
-   delays it.
+   delays it. It counts on no better wall than the survey's, and `simulate --plan` accepts it.
 5. The minutes shown for a slow zone are the minutes that it really adds to a trip.
 6. Waves stay in the water. They leave only through an open end or an opening in a bank.
 
 ## Other rules
 - Both ends of the canal are open. Every trip runs its whole length, along the middle, and its
   departure is when it enters. A boat stops level with the middle of a pier.
+- Piers that are level with each other are served one after the other, in the order of `stops`.
+- The time that a meter takes is rounded down to a microsecond.
+- The water between two sections is as deep as their average. A berth never reaches past the middle
+  of the canal, whatever its `width_m` is.
 - The timetable is one day's, and doesn't repeat. A trip that ends after midnight shows hours past 24.
 - Packets are counted at the moment when the last boat leaves the canal. The "Any time" height also
   covers the waves after that.

@@ -64,19 +64,36 @@ Currents, breaking, diffraction and drawdown are left out.
 
 ## What's proved, and what isn't
 
-Proved, for every input:
-- The packets that are traveling, faded and gone add up to those released, over every departure.
-  Which of the three a packet is in is only tested.
-- No reflection, or any other step, adds to a packet's energy. A reflection keeps the wall's share.
-- No part of a simulated trip is run at a speed outside its boat's table, and no speed inside the
-  table is refused a height. That height lies between the measured ones on each side.
-- A pier passes exactly when no second of any boarding is over its limit. Working out those heights
-  and boarding times is only tested.
+Proved, for every input, and where each proof stops:
+- **Packets.** Every trip releases two packets for each meter of the canal, and those that are
+  traveling, faded and gone add up to those released, over every departure. When and how each one
+  ends is only tested.
+- **Energy.** No reflection, or any other step, adds to a packet's energy. A reflection keeps the share
+  of the wall at that meter, which is the survey's `absorber_reflection` where the plan has a wall, and
+  its `wall_reflection` elsewhere. A packet only leaves at an opening, or from the first or last reach.
+  Finding where it strikes, and that it stays in the water, is only tested.
+- **Speeds.** A timetable or a plan with a speed outside a boat's table is refused, and no part of a
+  trip is run at one. A speed inside the table always has a height, which lies between the measured
+  ones on each side. That it's on the straight line between them is only tested.
+- **Boarding.** Every stop of every departure is judged, at any hour, from the second that the boat
+  arrives under the plan's slow zones to the second that it leaves. A pier passes exactly when none of
+  those seconds is over its limit. Working out the wave heights is only tested.
+- **Minutes.** A trip takes as long as its meters and its stops do. A zone's delay is exactly the time
+  that a trip would save without it, and a service's total is the time that it would save without them
+  all. Those are in microseconds, and printing them as minutes is only tested.
+- **Files.** The piers, openings, reflections, `wake_s` and services that are read from the survey are
+  kept as they were read. A plan that's been read is refused exactly when it goes past the canal's end,
+  overlaps itself, blocks an opening or needs an unmeasured speed. A saved plan's file holds the plan
+  that was checked. Reading the JSON, the defaults, the outline and the half-life are only tested.
 
 Checked on every run: before a plan is shown or saved, the whole timetable is simulated with it, and
-every pier must pass. It must also keep to `--max-wall`. It's proved that these checks can't be
-skipped.
+the waves must be within the pier's limit whenever a boat stands at one of its stops. The plan must
+also keep to `--max-wall`, and pass the checks that `simulate --plan` makes. It's proved that none of
+this can be skipped. That the search finds a plan at all is only tested. It's greedy, so it may miss a
+cheaper plan, or find none where one exists.
 
-Only tested: the wave physics, that waves stay in the water, the minutes that a zone adds, reading the
-files, and the report. The simulation is compared with a separate time-stepping model, but not with a
-real canal. The search is greedy, so it may miss a cheaper plan, or find none where one exists.
+Only tested: the wave physics, the report, and that a run ends without a crash. The heights in every
+second, the boardings and the count of packets are compared with a separate model, on made-up and
+random canals with bends, changes of depth, openings and piers on both banks. That model also judges
+the plans that are proposed for random surveys. It follows the same theory as the program, and
+neither has been compared with a real canal.
