@@ -100,6 +100,7 @@ fn SurveyFile.checked(take self) -> Survey {
     fail refusal("the canal has no room for a berth at piers[{e.pier}]")
   }
 
+  // allow(slow-guard): the stops are checked just once, as the survey is read.
   Survey {
     canal,
     openings: @openings,
