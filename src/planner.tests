@@ -1,4 +1,6 @@
+import json
 import ./samples { small, small_with }
+import ./written { Boat, Pier, Row, Section, Service }
 
 test "a canal that's calm enough needs no plan" {
   var survey = small()
@@ -70,4 +72,49 @@ test "a search that spent its wall too soon starts again" {
   search = search_of(survey, Preferences { max_wall: 50, wall_per_minute: 100_000 })
   expect not search.works(search.calmed(Layout(survey, 50)))
   expect propose(survey, search.preferences).wall_length() == 50
+}
+
+test "short panels are built, though each calms a pier by less than a millimeter" {
+  var survey = small()
+  for edit service in survey.services { service.speed = 8 }
+  for edit pier in survey.piers { pier.limit_cm = 4.1 }
+  expect propose(survey, Preferences { step: each(50, 10, 5, 2), max_wall: 150 }).wall_length() > 0
+}
+
+// A straight canal that's 3 m deep, with one pier of 20 m and one boat.
+fn flume(width: F64, pier_at: Int, limit_cm: F64, wakes: [Row], services: [Service]) -> Survey {
+  Survey.read(json.encode(written.Survey {
+    sections: [0.0, 200.0].map(x => Section { left: [x, width], right: [x, 0.0], depth_m: 3.0 }),
+    piers: [Pier { name: "Pier", bank: "left", from_m: pier_at, to_m: pier_at + 20, limit_cm }],
+    boats: [Boat { name: "Boat", wakes: copy wakes }],
+    services: copy services,
+  }))
+}
+
+fn one_trip(direction: Text, speed_kmh: F64, departure: Text) -> Service {
+  Service {
+    name: direction,
+    boat: "Boat",
+    direction,
+    speed_kmh,
+    stops: ["Pier"],
+    boarding_s: 30,
+    departures: [departure],
+  }
+}
+
+test "in a wide canal, the pier's own wall is lined, though no boat beside it rocks it" {
+  wakes = [Row { speed_kmh: 12.0, height_cm: 30.0 }]
+  survey = flume(50.0, 150, 24.0, wakes, [one_trip("outbound", 12.0, "00:00")])
+  expect propose(survey, Preferences { max_wall: 50 }).wall_length() == 50
+}
+
+test "a plan is found if one limit everywhere would do, with every wall lined" {
+  wakes = [
+    Row { speed_kmh: 10.0, height_cm: 11.0 },
+    Row { speed_kmh: 15.0, height_cm: 12.0 },
+    Row { speed_kmh: 20.0, height_cm: 36.0 },
+  ]
+  services = [one_trip("outbound", 20.0, "00:00:02"), one_trip("inbound", 10.0, "00:00:30")]
+  expect propose(flume(16.0, 130, 11.6, wakes, services), Preferences {}).slow_zones.size > 0
 }
