@@ -1,5 +1,8 @@
 import json
+import random
+import ./drawn
 import ./samples { small, small_with }
+import ./units { Height }
 import ./written { Boat, Pier, Row, Section, Service }
 
 test "a canal that's calm enough needs no plan" {
@@ -117,4 +120,23 @@ test "a plan is found if one limit everywhere would do, with every wall lined" {
   ]
   services = [one_trip("outbound", 20.0, "00:00:02"), one_trip("inbound", 10.0, "00:00:30")]
   expect propose(flume(16.0, 130, 11.6, wakes, services), Preferences {}).slow_zones.size > 0
+}
+
+// Each pier's limit is set to just what a plain plan gives it, so a plan is known to exist.
+test "a plan is found whenever one limit or none would do, with every wall or none" (seed: u64) {
+  var rng = random.new(seed)
+  var survey = Survey.read(json.encode(drawn.survey(edit rng, 0)))
+  speeds = survey.services.flat_map(service => service.wakes.map(row => row.speed_kmh))
+  var plain = Layout(survey, survey.canal.length())
+  plain.stretches[0].limit = speeds.get(rng.below(speeds.size + 1))
+  survey.check_plan(plain.plan()) catch _ { plain.stretches[0].limit = none }
+  known = if rng.below(3) == 0 { plain.plan() } else { plain.fully_lined().plan() }
+
+  for pier, day in simulate(survey, known).days {
+    peak = day.boarding_peak() else continue
+    survey.piers[pier].limit_cm = Height.units(peak.millimeters)
+  }
+
+  plan = propose(survey, Preferences { step: 4 + rng.below(50), max_wall: known.wall_length() })
+  expect simulate(survey, plan).meets_limits()
 }
