@@ -89,8 +89,10 @@ Proved, for every input, and where each proof stops:
 Checked on every run: before a plan is shown or saved, the whole timetable is simulated with it, and
 the waves must be within the pier's limit whenever a boat stands at one of its stops. The plan must
 also keep to `--max-wall`, and pass the checks that `simulate --plan` makes. It's proved that none of
-this can be skipped. That the search finds a plan at all is only tested. It's greedy, so it may miss a
-cheaper plan, or find none where one exists.
+this can be skipped. That the search finds a plan at all is only tested. It finds one if a single
+measured speed everywhere, or no slowing, would do, either with no walls or with every wall lined
+within `--max-wall`. Beyond that it's greedy, so it may miss a cheaper plan, or find none where one
+exists.
 
 Only tested: the wave physics, the report, and that a run ends without a crash. The heights in every
 second, the boardings and the count of packets are compared with a separate model, on made-up and

@@ -2,14 +2,20 @@
 import ./survey { Survey }
 import ./trace { Trace }
 import ./units { Height }
-import ./waves { millimeters_for }
+import ./waves { energy_density, millimeters_for }
 
 // The first and last second of one boarding, counted from midnight.
 pub data Window { first: Int, last: Int }
 
 // `heights` has the wave height in millimeters for each second from midnight, until the last wave
-// has gone and the last boarding is over.
-pub data PierDay { limit: Height, heights: List<Int>, boardings: List<Window> }
+// has gone and the last boarding is over. Each is rounded up from that second's density, which is
+// in joules a square meter.
+pub data PierDay {
+  limit: Height,
+  densities: List<F64>,
+  heights: List<Int>,
+  boardings: List<Window>,
+}
 
 pub data Peak { millimeters: Int, second: Int }
 
@@ -56,7 +62,7 @@ pub fn PierDay.new(survey: Survey, traces: [Trace], pier: Int) -> PierDay {
   }
 
   heights = densities.map(density => if density == 0.0 { 0 } else { millimeters_for(density) })
-  PierDay { limit: survey.piers[pier].limit_cm, heights, boardings }
+  PierDay { limit: survey.piers[pier].limit_cm, densities, heights, boardings }
 }
 
 pub spec fn has_window(windows: [Window], first: Int, last: Int) -> Bool {
@@ -123,14 +129,13 @@ pub fn PierDay.boarding_peak(self) -> Peak? {
 pub fn PierDay.highest(self) -> Int { @heights.max() else 0 }
 
 // How far the pier is from meeting its limit. It's the energy above the limit, added up over every
-// second of boarding, so it falls with a change that helps only some boats.
+// second of boarding, so it falls with a change that helps only some boats. It isn't rounded, since
+// a few meters of wall may calm a pier by less than a millimeter.
 pub fn PierDay.excess(self) -> F64 {
-  limit = F64(@limit.units)
+  limit = energy_density(@limit)
   var total = 0.0
   for window in @boardings {
-    for height in @heights[window.first..window.last + 1] {
-      total += max(F64(height) * F64(height) - limit * limit, 0.0)
-    }
+    for density in @densities[window.first..window.last + 1] { total += max(density - limit, 0.0) }
   }
 
   total

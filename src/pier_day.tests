@@ -1,5 +1,7 @@
 fn day(boardings: [Window]) -> PierDay {
-  PierDay { limit: 1, heights: [50, 10, 4, 10, 11, 0], boardings: copy boardings }
+  heights: List<Int> = [50, 10, 4, 10, 11, 0]
+  densities = heights.map(height => energy_density(Height.units(height)))
+  PierDay { limit: 1, densities, heights, boardings: copy boardings }
 }
 
 test "a wave at the limit is allowed, and waves outside boarding don't count" {
@@ -15,4 +17,4 @@ test "the first and last seconds of every boarding count" {
 }
 
 expect day([Window { first: 1, last: 3 }]).excess() == 0.0
-expect day([Window { first: 1, last: 4 }]).excess() == 21.0
+expect day([Window { first: 1, last: 4 }]).excess() == energy_density(1.1) - energy_density(1)

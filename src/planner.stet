@@ -78,12 +78,16 @@ fn Search.best_layout(self) -> Layout {
   if @works(first) { return @trimmed(first) }
 
   // The search may have spent its wall where slowing would have done, or slowed past a speed that
-  // was calmer. So start again with one limit everywhere.
-  for speed in @limits {
-    slowed = untouched.changed(:slow(@survey.canal.span, speed))
-    if not @works(slowed.fully_lined()) { continue }
-    second = @calmed(slowed)
+  // was calmer. So start again with one limit everywhere, or with none.
+  slowed = @limits.map(speed => (copy untouched).changed(:slow(@survey.canal.span, speed)))
+  for start in slowed + [untouched] {
+    lined = start.fully_lined()
+    if not @works(lined) { continue }
+    second = @calmed(start)
     if @works(second) { return @trimmed(second) }
+
+    // Adding measures went astray again, so take them away from a layout that's known to work.
+    if @can_build(lined.plan()) { return @trimmed(lined) }
   }
 
   first
@@ -130,7 +134,9 @@ fn Search.best_change(self, layout: Layout, pier: Int, sources: Span) -> Change?
   current = layout.plan()
   cost = @cost(current)
   excess = simulate_pier(@survey, current, pier, sources).excess()
-  changes = @measures(layout, sources)
+
+  // Waves take some way to cross the canal, so the pier's own wall may lie beyond their sources.
+  changes = @measures(layout, sources.joined(@survey.piers[pier].span()))
   values = parallel.map(changes, change => {
     plan = layout.changed(change).plan()
     if not @can_build(plan) { return 0.0 }

@@ -54,7 +54,7 @@ fn Wave.with_phase_speed(speed: F64, depth: F64) -> Wave {
 }
 
 // The joules in a square meter of water under waves of this height.
-fn energy_density(height: Height) -> F64 {
+pub fn energy_density(height: Height) -> F64 {
   meters = F64(height.units) / 1000.0
   water_density * gravity * meters * meters / 8.0
 }
