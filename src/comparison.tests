@@ -60,6 +60,10 @@ test "a whole day of long stops and slowly fading waves matches the full model" 
   compare(day_json, written.Plan {})
 }
 
+test "waves that fade within seconds match the full model" {
+  compare(bends_json.replace(`"half_life_s": 11`, `"half_life_s": 1`), written.Plan {})
+}
+
 test "a drawn survey matches the full model, under a drawn plan" (seed: u64) {
   var rng = random.new(seed)
   survey = drawn.survey(edit rng, [0, 7 * 3600, 24 * 3600 - 60][rng.below(3)])
