@@ -19,13 +19,11 @@ fn compare(survey_json: Str, plan: written.Plan) {
   for pier, day in simulation.days {
     expect day.boardings.map(window => (window.first, window.last)) == model.berths[pier].boardings
 
-    // The simulation rounds up to a millimeter. It also takes a packet's energy from the middle of
-    // each second, which is up to 0.04% low in height at a half-life of 5 s, and drops fractions of
-    // a microjoule.
+    // The simulation rounds up to a millimeter. It also drops fractions of a microjoule.
     heights = model.heights(pier)
     for second in 0..max(heights.size, day.heights.size) {
       (found, expected) = (F64(day.heights.get(second) else 0), heights.get(second) else 0.0)
-      expect 0.9996 * expected - 0.25 <= found <= expected + 1.01
+      expect expected - 0.25 <= found <= expected + 1.01
     }
   }
 

@@ -28,7 +28,7 @@ pub fn survey(edit rng: Rng, opens: Int) -> Survey {
   plain = between(edit rng, 300, 1000)
   drawn.wall_reflection = F64(plain) / 1000.0
   drawn.absorber_reflection = F64(between(edit rng, 0, plain)) / 1000.0
-  drawn.half_life_s = fraction(edit rng, 5.0, 15.0)
+  drawn.half_life_s = fraction(edit rng, 1.0, 15.0)
   drawn.wake_s = between(edit rng, 1, 20)
   drawn
 }

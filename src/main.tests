@@ -189,7 +189,7 @@ fn expect_calm(survey: written.Survey, plan: written.Plan) {
     for (first, last) in model.berths[i].boardings {
       // This allows for the same rounding as comparison.tests does.
       for second in first..=last {
-        expect 0.9996 * (heights.get(second) else 0.0) - 0.25 <= 10.0 * pier.limit_cm
+        expect (heights.get(second) else 0.0) - 0.25 <= 10.0 * pier.limit_cm
       }
     }
   }
