@@ -72,8 +72,11 @@ pub fn Berths.measure(self, packet: Packet, distance: F64, lifetime: F64, add: f
     for second in second_of(enters)..=second_of(leaves) {
       from = max(enters, F64(second))
       to = min(leaves, F64(second + 1))
-      joules = F64(packet.energy) / 1e6 * ((packet.time - (from + to) / 2.0) / lifetime).exp()
-      add(patch.pier, second, joules * (to - from) / @areas[patch.pier])
+      joules = F64(packet.energy) / 1e6 * ((packet.time - from) / lifetime).exp()
+
+      // It goes on fading through the second, so it counts as a shorter stay at this energy.
+      stay = -lifetime * ((from - to) / lifetime).expm1()
+      add(patch.pier, second, joules * stay / @areas[patch.pier])
     }
   }
 }

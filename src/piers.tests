@@ -32,5 +32,6 @@ test "a packet's energy is shared among the seconds that it spends in the berth"
 }
 
 test "a packet fades on its way to the berth" {
-  expect crossing(Berths(straight(100.0), [pier("A", 50)]), 50.0, 4.0)[1] == (0, 4, 0.368)
+  // That's the mean of exp(-t / 4), from 3.5 s to 4.5 s after it set out.
+  expect crossing(Berths(straight(100.0), [pier("A", 50)]), 50.0, 4.0)[1] == (0, 4, 0.369)
 }
