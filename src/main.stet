@@ -77,6 +77,9 @@ fn run_simulate(survey_file: cli.File, options: SimulateOptions) -> u8 {
 }
 
 fn run_plan(survey_file: cli.File, options: PlanOptions) -> u8 {
+  // The plan is held to the wall that the operator allowed.
+  claim before propose(_, asked) { asked.max_wall == options.max_wall }
+
   survey = load(survey_file, source => Survey.read(source))
   if options.out is some(out) {
     is_survey = io.is_same_file(out.path(), survey_file.path()) catch e {
