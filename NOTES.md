@@ -4,7 +4,27 @@
 - **When is "boarding"?** It's taken to be the time that a boat stands at the pier, from the second
   it arrives to the second it leaves. A slow zone makes the boat late, and its boarding moves with
   it. No margin is added for boats that run early or late, so a plan can rely on two boats missing
-  each other.
+  each other. Under the example's plan, if Local east runs 30 s late, Temple gets 29.0 cm against a
+  limit of 25. A margin would make plans dearer.
+- **Does a limit apply to a pier's average, or to its worst spot?** It's the average over the whole
+  berth, so a long pier looks calmer: one boat gives 33.5 cm at a pier of 20 m, and 20.1 cm at one of
+  100 m. The alternative is to judge a boat's length of it at a time.
+- **Do boats run on beyond the survey's ends?** No waves come in from there, so a pier near an end
+  looks calmer: that boat gives 18.6 cm at a pier in the first 20 m. Such piers could be refused, or
+  warned about.
+- **Do any boats leave after midnight?** `00:05` is the start of the same day, and `24:05` is refused,
+  so such a boat never meets the evening's last ones. Two boats 15 s apart give 39.6 cm at noon, and
+  33.5 cm across midnight. Departures could be allowed hours past 24.
+- **Should a `--step` of 1 or 2 be refused?** A wake's three waves take turns, a meter each, and a
+  plan that fine can line just the meters that one of them strikes. Three 1 m panels took a pier from
+  33.5 to 30.9 cm, and did nothing once the survey began a meter earlier. It's allowed, and README.md
+  warns of it.
+- **Will sections be drawn square to the canal?** A pier's place, its stop and its berth's width all
+  follow their slant. At 45 degrees, the 33.5 cm above becomes 30.5 cm. They could be measured square
+  to the wall instead.
+- **Is a quicker search worth a dearer plan?** Each round tries every measure again, so the example
+  takes about three minutes at `--step 10`. Skipping those that did badly before took 15 s, but cost
+  the 18 km canal's trips up to 0.9 minutes more, so it isn't done.
 - **What about speeding up and slowing down?** A boat that stops passes through speeds that nobody
   measured, and those have to be refused. So a boat changes speed at once.
 - **How many meters of wall is a minute worth?** The spec doesn't say, so the operator chooses.

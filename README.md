@@ -27,11 +27,11 @@ times. Each service's total follows, and then each pier's waves and the count of
 | `--out PLAN` | Save the plan, to edit or to pass to `simulate --plan`. |
 | `--max-wall METERS` | Build at most this much wall. With 0, it only uses slow zones. |
 | `--wall-per-minute METERS` | The wall that's worth building to save a minute on the average trip (1000). |
-| `--step METERS` | Zones and walls begin and end at multiples of this (50). A smaller one takes longer. |
+| `--step METERS` | Zones and walls begin and end at multiples of this (50). Half the step takes about four times as long. Use 5 or more, since shorter walls can pass here and do nothing in a real canal. |
 
 It exits with 0 if every limit is met, 1 if one isn't or no plan was found, 2 for bad input, and 3 if
-output was lost. For 18 km, 27 piers and 300 trips, `simulate` takes 0.1 s and `plan` about two
-minutes, on four cores.
+output was lost. For 18 km, 27 piers and 300 trips, `simulate` takes 0.1 s and `plan` two or
+three minutes, on four cores.
 
 ## The survey
 
@@ -62,6 +62,13 @@ is left. A pier's wave height in each second is that of the mean energy in the w
 over the last `wake_s` seconds. Energies add, so crests that happen to meet can be higher than this.
 Currents, breaking, diffraction and drawdown are left out.
 
+A pier can also look calmer than it is in these cases:
+- It's long, since its waves are averaged over its length. Give just the part where people board.
+- It's near an end of the survey, where no waves come in. Survey as far past it as the boats run, or
+  for a few hundred meters.
+- The sections beside it are slanted. Draw them square to the canal.
+- A boat runs early or late, or leaves after midnight. Only one day's exact timetable is simulated.
+
 ## What's proved, and what isn't
 
 Proved, for every input, and where each proof stops:
@@ -70,11 +77,11 @@ Proved, for every input, and where each proof stops:
   ends is only tested.
 - **Energy.** No reflection, or any other step, adds to a packet's energy. A reflection keeps the share
   of the wall at that meter, which is the survey's `absorber_reflection` where the plan has a wall, and
-  its `wall_reflection` elsewhere. A packet only leaves at an opening, or from the first or last reach.
-  Finding where it strikes, and that it stays in the water, is only tested.
-- **Speeds.** A timetable or a plan with a speed outside a boat's table is refused, and no part of a
-  trip is run at one. A speed inside the table always has a height, which lies between the measured
-  ones on each side. That it's on the straight line between them is only tested.
+  its `wall_reflection` elsewhere. A packet only leaves at an opening, or from between the first two
+  or last two sections. Finding where it strikes, and that it stays in the water, is only tested.
+- **Speeds.** A timetable or a plan that would run a boat at a speed outside its table is refused, and
+  no part of a trip is run at one. A speed inside the table always has a height, which lies between
+  the measured ones on each side. That it's on the straight line between them is only tested.
 - **Boarding.** Every stop of every departure is judged, at any hour, from the second that the boat
   arrives under the plan's slow zones to the second that it leaves. A pier passes exactly when none of
   those seconds is over its limit. Working out the wave heights is only tested.
@@ -94,8 +101,9 @@ measured speed everywhere, or no slowing, would do, either with no walls or with
 within `--max-wall`. Beyond that it's greedy, so it may miss a cheaper plan, or find none where one
 exists.
 
-Only tested: the wave physics, the report, and that a run ends without a crash. The heights in every
-second, the boardings and the count of packets are compared with a separate model, on made-up and
-random canals with bends, changes of depth, openings and piers on both banks. That model also judges
-the plans that are proposed for random surveys. It follows the same theory as the program, and
-neither has been compared with a real canal.
+Only tested: the wave physics, the report and its exit code, that `simulate` runs the plan that it's
+given, and that a run ends without a crash. The heights in every second, the boardings and the count
+of packets are compared with a separate model, on made-up and random canals with bends, changes of
+depth, openings and piers on both banks. That model also judges the plans that are proposed for
+random surveys. It follows the same theory as the program, and neither has been compared with a real
+canal.
