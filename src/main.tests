@@ -4,8 +4,8 @@ import random
 import server/scenarios { CommandResult, check_all_or_nothing, read_file, run_command, write_file }
 import ./drawn
 import ./full_model { Model }
-import ./samples { small_json }
-import ./written { Service, Zone }
+import ./samples { market, small_json }
+import ./written { Service, Strip, Zone }
 
 fn with_tool(scene: fn()) {
   scenarios.run(main, autostart: false, files: [("canal.json", small_json)], scene)
@@ -37,6 +37,73 @@ test "simulate tries a plan that the operator wrote" with scenarios {
     result = run_command("simulate canal.json --plan slow.json")
     expect result.exit_code == 0
     expect result.stdout.ends_with("Every pier meets its limit during boarding.\n")
+  })
+}
+
+test "a long pier is over its limit if one stretch of it is" with scenarios {
+  with_tool(() => {
+    write_file("long.json", json.encode(market(270, 330, 40.0)))
+    expect run_command("simulate long.json") == CommandResult {
+      exit_code: 1,
+      stdout: """
+        Highest waves
+        Pier      Limit  Boarding        At  Any time  Verdict
+        Market  40.0 cm   49.4 cm  12:01:00   49.4 cm  OVER
+
+        1,200 packets were released. When the last boat left, at 12:02:28,
+        1,186 were traveling, 14 had faded and 0 were gone from the canal.
+
+        Waves are over the limit during boarding at 1 pier.
+
+        """,
+    }
+  })
+}
+
+test "a long pier's last stretch ends where the pier does" with scenarios {
+  var survey = market(288, 313, 47.0)
+  survey.services[0].direction = "inbound"
+  with_tool(() => {
+    write_file("long.json", json.encode(survey))
+    expect run_command("simulate long.json") == CommandResult {
+      exit_code: 1,
+      stdout: """
+        Highest waves
+        Pier      Limit  Boarding        At  Any time  Verdict
+        Market  47.0 cm   49.1 cm  12:01:03   49.1 cm  OVER
+
+        1,200 packets were released. When the last boat left, at 12:02:28,
+        1,188 were traveling, 12 had faded and 0 were gone from the canal.
+
+        Waves are over the limit during boarding at 1 pier.
+
+        """,
+    }
+  })
+}
+
+test "a plan that calms only part of a long pier doesn't pass" with scenarios {
+  with_tool(() => {
+    write_file("long.json", json.encode(market(270, 330, 28.0)))
+    write_file("part.json", json.encode(written.Plan {
+      slow_zones: [Zone { from_m: 250, to_m: 350, speed_kmh: 14.0 }],
+      absorbing_walls: [Strip { bank: "left", from_m: 300, to_m: 350 }],
+    }))
+
+    expect run_command("simulate long.json --plan part.json") == CommandResult {
+      exit_code: 1,
+      stdout: """
+        Highest waves
+        Pier      Limit  Boarding        At  Any time  Verdict
+        Market  28.0 cm   39.5 cm  12:01:04   39.5 cm  OVER
+
+        1,200 packets were released. When the last boat left, at 12:02:35,
+        903 were traveling, 297 had faded and 0 were gone from the canal.
+
+        Waves are over the limit during boarding at 1 pier.
+
+        """,
+    }
   })
 }
 

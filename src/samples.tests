@@ -3,6 +3,7 @@ import ./canal { Canal, Section }
 import ./piers { Pier }
 import ./survey { Survey }
 import ./units { Height, Meters, Name }
+import ./written { Boat, Row, Service }
 
 // A section of a canal that's 20 m wide and runs along the x axis.
 pub fn section(x: F64, depth: F64 = 3.0) -> Section {
@@ -34,4 +35,31 @@ pub fn small() -> Survey { Survey.read(small_json) }
 pub fn small_with(before: Str, after: Str) -> Survey {
   expect small_json.contains(before)
   Survey.read(small_json.replace(before, after))
+}
+
+// A straight canal of 600 m, where a boat stops at one pier at noon.
+pub fn market(from_m: Int, to_m: Int, limit_cm: F64) -> written.Survey {
+  wakes = [(8.0, 6.0), (14.0, 22.0), (20.0, 33.0)].map(((speed_kmh, height_cm)) => Row {
+    speed_kmh,
+    height_cm,
+  })
+
+  written.Survey {
+    sections: [0.0, 600.0].map(x => {
+      written.Section { left: [x, 10.0], right: [x, -10.0], depth_m: 2.5 }
+    }),
+    piers: [written.Pier { name: "Market", bank: "left", from_m, to_m, limit_cm }],
+    boats: [Boat { name: "Long boat", wakes }],
+    services: [
+      Service {
+        name: "Local",
+        boat: "Long boat",
+        direction: "outbound",
+        speed_kmh: 20.0,
+        stops: ["Market"],
+        boarding_s: 40,
+        departures: ["12:00"],
+      },
+    ],
+  }
 }
