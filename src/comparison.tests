@@ -17,7 +17,7 @@ fn compare(survey_json: Str, plan: written.Plan) {
   simulation = simulate(survey, survey.read_plan(json.encode(plan)))
   model = Model(json.decode_strict<written.Survey>(survey_json), plan)
   for pier, day in simulation.days {
-    expect day.boardings.map(window => (window.first, window.last)) == model.berths[pier].boardings
+    expect day.boardings.map(window => (window.first, window.last)) == model.boardings[pier]
 
     // The simulation rounds up to a millimeter. It also drops fractions of a microjoule.
     heights = model.heights(pier)

@@ -10,7 +10,8 @@ pub fn survey(edit rng: Rng, opens: Int) -> Survey {
   length = length_of(drawn)
   for _ in 0..between(edit rng, 0, 2) { drawn.openings.push(strip(edit rng, length, 15)) }
   for i in 0..between(edit rng, 1, 3) {
-    Strip { bank, from_m, to_m } = strip(edit rng, length, 25)
+    longest = [25, 80][between(edit rng, 0, 1)]
+    Strip { bank, from_m, to_m } = strip(edit rng, length, longest)
     limit_cm = F64(between(edit rng, 80, 300)) / 10.0
     width_m = fraction(edit rng, 1.0, 8.0)
     drawn.piers.push(Pier { name: "Pier {i}", bank, from_m, to_m, limit_cm, width_m })

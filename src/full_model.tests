@@ -15,14 +15,13 @@ data Line { from: Point, to: Point, border: Border }
 // have.
 pub data Count { at_least: Int = 0, at_most: Int = 0 }
 
-pub data Berth {
+// The water in front of one stretch of a pier.
+data Berth {
+  pier: Int,
   corners: List<Point>,
 
   // For each second from midnight, the joules that the berth holds.
   joules: List<F64> = [],
-
-  // The first and last second of each boarding.
-  boardings: List<(Int, Int)> = [],
 }
 
 pub type Model {
@@ -31,7 +30,10 @@ pub type Model {
   places: List<Int>,
   lines: List<Line> = [],
   closing: F64 = 0.0,
-  pub berths: List<Berth> = [],
+  berths: List<Berth> = [],
+
+  // For each pier, the first and last second of each boarding.
+  pub boardings: List<List<(Int, Int)>> = [],
   pub released: Int = 0,
   pub traveling: Count = Count {},
   pub gone: Count = Count {},
@@ -43,7 +45,12 @@ data Passage { meter: Int, time: F64, kmh: F64 }
 pub fn Model.new(take survey: Survey, take plan: Plan) -> Model {
   var model = Model { places: places(survey), survey, plan }
   model.draw_canal()
-  for pier in copy model.survey.piers { model.berths.push(Berth { corners: model.berth(pier) }) }
+  for i, pier in copy model.survey.piers {
+    model.boardings.push([])
+    for stretch in stretches(pier) {
+      model.berths.push(Berth { pier: i, corners: model.berth(stretch) })
+    }
+  }
 
   var trips = List<(Service, List<Passage>)>()
   for service in copy model.survey.services {
@@ -59,9 +66,33 @@ pub fn Model.new(take survey: Survey, take plan: Plan) -> Model {
   model
 }
 
+// Each stretch of a pier, as a pier of its own.
+fn stretches(pier: Pier) -> List<Pier> {
+  if pier.to_m - pier.from_m <= 20 { return [pier] }
+  var found = List<Pier>()
+  for from_m in pier.from_m..=pier.to_m - 20 {
+    if (from_m - pier.from_m) % 10 == 0 or from_m + 20 == pier.to_m {
+      found.push(Pier { ..pier, from_m, to_m: from_m + 20 })
+    }
+  }
+
+  found
+}
+
 // A pier's wave height in each second from midnight, in millimeters.
 pub fn Model.heights(self, pier: Int) -> List<F64> {
-  berth = @berths[pier]
+  var highest = List<F64>()
+  for berth in @berths {
+    if berth.pier != pier { continue }
+    heights = @heights_in(berth)
+    highest.grow_to(heights.size, 0.0)
+    for second, height in heights { highest[second] = max(highest[second], height) }
+  }
+
+  highest
+}
+
+fn Model.heights_in(self, berth: Berth) -> List<F64> {
   area = sides(berth.corners.map(corner => corner - berth.corners[0]))
       .sum(((from, to)) => from.cross(to))
       .abs()
@@ -140,7 +171,7 @@ fn Model.run_boat(edit self, service: Service, departure: Str) -> List<Passage> 
     for stop in service.stops {
       for i, pier in @survey.piers {
         if pier.name != stop or (pier.from_m + pier.to_m) / 2 != place { continue }
-        @berths[i].boardings.push((micros / 1_000_000, micros / 1_000_000 + service.boarding_s))
+        @boardings[i].push((micros / 1_000_000, micros / 1_000_000 + service.boarding_s))
         micros += 1_000_000 * service.boarding_s
       }
     }
@@ -278,17 +309,18 @@ fn Model.turn(self, edit packet: Packet, line: Line) -> Bool {
 fn Model.measure(edit self, packet: Packet, velocity: Point, seconds: F64) {
   second = whole(packet.time)
   lifetime = @survey.half_life_s / F64.ln(2.0)
-  for pier in 0..@berths.size {
+  for berth in 0..@berths.size {
     // A path that will cross an outline an odd number of times starts inside it.
-    crossings = sides(@berths[pier].corners)
+    crossings = sides(@berths[berth].corners)
       .filter_map(((from, to)) => meeting(packet.position, velocity, from, to))
     var moments: List<F64> = [0.0] + crossings
     moments.sort_by(moment => moment)
     for i in 1..moments.size {
       (enters, leaves) = (moments[i - 1], min(moments[i], seconds))
       if (moments.size - i) % 2 == 0 or enters >= leaves { continue }
-      @berths[pier].joules.grow_to(second + 1, 0.0)
-      @berths[pier].joules[second] += packet.joules * lifetime * (@fading(enters) - @fading(leaves))
+      @berths[berth].joules.grow_to(second + 1, 0.0)
+      @berths[berth].joules[second] += packet.joules * lifetime
+        * (@fading(enters) - @fading(leaves))
     }
   }
 }

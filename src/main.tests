@@ -253,7 +253,7 @@ fn expect_calm(survey: written.Survey, plan: written.Plan) {
   model = Model(survey, plan)
   for i, pier in survey.piers {
     heights = model.heights(i)
-    for (first, last) in model.berths[i].boardings {
+    for (first, last) in model.boardings[i] {
       // This allows for the same rounding as comparison.tests does.
       for second in first..=last {
         expect (heights.get(second) else 0.0) - 0.25 <= 10.0 * pier.limit_cm
