@@ -6,9 +6,6 @@
   it. No margin is added for boats that run early or late, so a plan can rely on two boats missing
   each other. Under the example's plan, if Local east runs 30 s late, Temple gets 29.0 cm against a
   limit of 25. A margin would make plans dearer.
-- **Does a limit apply to a pier's average, or to its worst spot?** It's the average over the whole
-  berth, so a long pier looks calmer: one boat gives 33.5 cm at a pier of 20 m, and 20.1 cm at one of
-  100 m. The alternative is to judge a boat's length of it at a time.
 - **Do boats run on beyond the survey's ends?** No waves come in from there, so a pier near an end
   looks calmer: that boat gives 18.6 cm at a pier in the first 20 m. Such piers could be refused, or
   warned about.
@@ -33,8 +30,9 @@
 1. Every packet is counted once: as traveling, faded or gone from the canal.
 2. A reflection never adds energy, and nor does anything else that happens to a packet.
 3. A speed outside a boat's measured table is refused. No wake height is guessed beyond the table.
-4. A proposed plan meets every pier's wave limit during boarding, in the timetable as that plan
-   delays it. It counts on no better wall than the survey's, and `simulate --plan` accepts it.
+4. A proposed plan keeps every stretch of every pier within its limit during boarding, in the
+   timetable as that plan delays it. It counts on no better wall than the survey's, and
+   `simulate --plan` accepts it.
 5. The minutes shown for a slow zone are the minutes that it really adds to a trip.
 6. Waves stay in the water. They leave only through an open end or an opening in a bank.
 

@@ -62,8 +62,11 @@ is left. A pier's wave height in each second is that of the mean energy in the w
 over the last `wake_s` seconds. Energies add, so crests that happen to meet can be higher than this.
 Currents, breaking, diffraction and drawdown are left out.
 
+A pier longer than 20 m is judged in stretches of 20 m. One begins at `from_m`, another every 10 m for
+as long as they fit, and the last ends at `to_m`. The pier's height in each second is the highest of
+its stretches' heights, in every report and every plan.
+
 A pier can also look calmer than it is in these cases:
-- It's long, since its waves are averaged over its length. Give just the part where people board.
 - It's near an end of the survey, where no waves come in. Survey as far past it as the boats run, or
   for a few hundred meters.
 - The sections beside it are slanted. Draw them square to the canal.

@@ -1,4 +1,5 @@
 // The waves at one pier through the whole timetable, and whether they let people board.
+import ./piers { Exposure }
 import ./survey { Survey }
 import ./trace { Trace }
 import ./units { Height }
@@ -9,7 +10,7 @@ pub data Window { first: Int, last: Int }
 
 // `heights` has the wave height in millimeters for each second from midnight, until the last wave
 // has gone and the last boarding is over. Each is rounded up from that second's density, which is
-// in joules a square meter.
+// in joules a square meter. Both are those of the stretch of the pier that's roughest just then.
 pub data PierDay {
   limit: Height,
   densities: List<F64>,
@@ -18,6 +19,9 @@ pub data PierDay {
 }
 
 pub data Peak { millimeters: Int, second: Int }
+
+// The densities and heights in each second from midnight, until the last wave has gone.
+pub data Waves { densities: List<F64>, heights: List<Int> }
 
 // `traces` has one trace for each of the survey's services.
 pub fn PierDay.new(survey: Survey, traces: [Trace], pier: Int) -> PierDay {
@@ -47,22 +51,55 @@ pub fn PierDay.new(survey: Survey, traces: [Trace], pier: Int) -> PierDay {
     }
   }
 
-  var densities = List<F64>(), boardings = List<Window>()
+  var waves = roughest_waves(survey, traces, pier), boardings = List<Window>()
   for i, service in survey.services {
-    (start, passing) = spread(traces[i], pier, survey.wake_seconds)
     stops = traces[i].trip.boardings.filter(boarding => boarding.pier == pier)
     for departure in service.departures {
-      densities.grow_to(departure + start + passing.size, 0.0)
-      for second, density in passing { densities[departure + start + second] += density }
       for stop in stops {
         boardings.push(Window { first: departure + stop.first, last: departure + stop.last })
-        densities.grow_to(departure + stop.last + 1, 0.0)
+        waves.grow_to(departure + stop.last + 1)
       }
     }
   }
 
-  heights = densities.map(density => if density == 0.0 { 0 } else { millimeters_for(density) })
+  Waves { densities, heights } = take waves
   PierDay { limit: survey.piers[pier].limit_cm, densities, heights, boardings }
+}
+
+// In each second, the highest of the waves at a pier's stretches.
+fn roughest_waves(survey: Survey, traces: [Trace], pier: Int) -> Waves {
+  var roughest = stretch_waves(survey, traces, pier, 0)
+  for stretch in 1..survey.piers[pier].stretches().size {
+    roughest.raise_to(stretch_waves(survey, traces, pier, stretch))
+  }
+
+  roughest
+}
+
+// The waves that all of the timetable's boats make together at one stretch of a pier.
+pub fn stretch_waves(survey: Survey, traces: [Trace], pier: Int, stretch: Int) -> Waves {
+  var densities = List<F64>()
+  for i, service in survey.services {
+    (start, passing) = spread(traces[i].exposures[pier][stretch], survey.wake_seconds)
+    for departure in service.departures {
+      densities.grow_to(departure + start + passing.size, 0.0)
+      for second, density in passing { densities[departure + start + second] += density }
+    }
+  }
+
+  heights = densities.map(density => if density == 0.0 { 0 } else { millimeters_for(density) })
+  Waves { densities, heights }
+}
+
+fn Waves.grow_to(edit self, seconds: Int) {
+  @densities.grow_to(seconds, 0.0)
+  @heights.grow_to(seconds, 0)
+}
+
+fn Waves.raise_to(edit self, other: Waves) {
+  @grow_to(other.heights.size)
+  for second, density in other.densities { @densities[second] = max(@densities[second], density) }
+  for second, height in other.heights { @heights[second] = max(@heights[second], height) }
 }
 
 pub spec fn has_window(windows: [Window], first: Int, last: Int) -> Bool {
@@ -71,8 +108,7 @@ pub spec fn has_window(windows: [Window], first: Int, last: Int) -> Bool {
 
 // A packet marks the front of a train of waves, so its energy is spread over the seconds that
 // follow. Returns the first second with waves, and the energy density from then on.
-fn spread(trace: Trace, pier: Int, wake_seconds: Int) -> (Int, List<F64>) {
-  exposure = trace.exposures[pier]
+fn spread(exposure: Exposure, wake_seconds: Int) -> (Int, List<F64>) {
   start = exposure.keys().min() else return (0, [])
   var densities = List<F64>()
   for second, density in exposure {

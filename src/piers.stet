@@ -23,11 +23,30 @@ pub fn Pier.span(self) -> Span { Span { from: @from_m, to: @to_m } }
 // Where a boat stops.
 pub fn Pier.middle(self) -> Meters { (@from_m + @to_m) / 2 }
 
-// The part of a pier's berth that lies in one reach.
-data Patch { pier: Int, outline: Quad }
+const stretch_meters = 20
+const stretch_spacing = 10
 
-// A berth is the strip of water along a pier, where its waves are measured.
-pub type Berths { by_reach: List<List<Patch>>, areas: List<F64> }
+// People board at one spot, so a long pier is judged in overlapping stretches, and not by its
+// average. A short pier is a single stretch.
+pub fn Pier.stretches(self) -> List<Span> {
+  last = Span { from: max(@from_m, @to_m - stretch_meters), to: @to_m }
+  var stretches = List<Span>()
+  for from in @from_m..last.from by stretch_spacing {
+    stretches.push(Span { from, to: from + stretch_meters })
+  }
+
+  stretches.push(last)
+  stretches
+}
+
+// A berth is the strip of water along one stretch of a pier, where its waves are measured.
+pub data Berth { pier: Int, stretch: Int }
+
+// The part of a berth that lies in one reach.
+data Patch { berth: Berth, outline: Quad }
+
+// `areas` has a list for each pier, with an area for each of its stretches.
+pub type Berths { by_reach: List<List<Patch>>, areas: List<List<F64>> }
 
 pub data FlatBerth { pier: Int }
 
@@ -46,25 +65,36 @@ fn Pier.narrow(self, across: Crossing) -> Crossing {
 
 pub fn Berths.new(canal: Canal, piers: [Pier]) -> Berths {
   var by_reach = List.filled(canal.reaches.size, List<Patch>())
-  var areas = List.filled(piers.size, 0.0)
+  var areas = List.filled(piers.size, List<F64>())
   for index, pier in piers {
-    for at in canal.reach_at(pier.from_m)..=canal.reach_at(pier.to_m - 1) {
-      reach = canal.reaches[at]
-      span = reach.span.overlap(pier.span()) else panic("this reach covers a meter of the pier")
-      start = pier.narrow(reach.crossing_at(F64(span.from)))
-      end = pier.narrow(reach.crossing_at(F64(span.to)))
-      outline = outline_between(start, end) else fail FlatBerth { pier: index }
-      areas[index] += outline.area
-      by_reach[at].push(Patch { pier: index, outline })
+    for stretch, whole in pier.stretches() {
+      var area = 0.0
+      for at in canal.reach_at(whole.from)..=canal.reach_at(whole.to - 1) {
+        reach = canal.reaches[at]
+        span = reach.span.overlap(whole) else panic("this reach covers a meter of the stretch")
+        start = pier.narrow(reach.crossing_at(F64(span.from)))
+        end = pier.narrow(reach.crossing_at(F64(span.to)))
+        outline = outline_between(start, end) else fail FlatBerth { pier: index }
+        area += outline.area
+        by_reach[at].push(Patch { berth: Berth { pier: index, stretch }, outline })
+      }
+
+      areas[index].push(area)
     }
   }
 
   Berths { by_reach, areas }
 }
 
-// For each second that a packet's next move spends in a berth, calls `add` with the pier, the
+// For each second that a packet's next move spends in a berth, calls `add` with the berth, the
 // second and what the packet adds to that berth's exposure.
-pub fn Berths.measure(self, packet: Packet, distance: F64, lifetime: F64, add: fn(Int, Int, F64)) {
+pub fn Berths.measure(
+  self,
+  packet: Packet,
+  distance: F64,
+  lifetime: F64,
+  add: fn(Berth, Int, F64),
+) {
   for patch in @by_reach[packet.reach] {
     (near, far) = patch.outline.clip(packet.position, packet.heading, distance) else continue
     enters = packet.time + near / packet.wave.group_speed
@@ -76,7 +106,7 @@ pub fn Berths.measure(self, packet: Packet, distance: F64, lifetime: F64, add: f
 
       // It goes on fading through the second, so it counts as a shorter stay at this energy.
       stay = -lifetime * ((from - to) / lifetime).expm1()
-      add(patch.pier, second, joules * stay / @areas[patch.pier])
+      add(patch.berth, second, joules * stay / @areas[patch.berth.pier][patch.berth.stretch])
     }
   }
 }

@@ -7,22 +7,31 @@ fn crossing(berths: Berths, x: F64, lifetime: F64) -> List<(Int, Int, F64)> {
   wave = Wave { frequency: 2.0, phase_speed: 4.0, group_speed: 2.0 }
   packet = Packet(0, vec2(x, 0.0), vec2(0.0, 1.0), wave, 0.5, 80_000_000)
   var added = List<(Int, Int, F64)>()
-  berths.measure(packet, 10.0, lifetime, (index, second, density) => {
-    added.push((index, second, density.round_to(3)))
+  berths.measure(packet, 10.0, lifetime, (berth, second, density) => {
+    added.push((berth.pier, second, density.round_to(3)))
   })
 
   added
 }
 
+fn stretches_of(from_m: Meters, to_m: Meters) -> List<(Int, Int)> {
+  Pier { ..pier("A", 50), from_m, to_m }.stretches().map(span => (span.from, span.to))
+}
+
+expect stretches_of(3, 4) == [(3, 4)] and stretches_of(3, 23) == [(3, 23)]
+expect stretches_of(3, 24) == [(3, 23), (4, 24)]
+expect stretches_of(3, 43) == [(3, 23), (13, 33), (23, 43)]
+expect stretches_of(3, 48) == [(3, 23), (13, 33), (23, 43), (28, 48)]
+
 test "a berth has the same area however many reaches it lies in" {
   divided = Canal([0.0, 45.0, 52.0, 100.0].map(x => section(x)))
-  expect Berths(divided, [pier("A", 50)]).areas[0].is_near(80.0, 1e-9)
-  expect Berths(straight(100.0), [pier("A", 50)]).areas[0].is_near(80.0, 1e-9)
+  expect Berths(divided, [pier("A", 50)]).areas[0][0].is_near(80.0, 1e-9)
+  expect Berths(straight(100.0), [pier("A", 50)]).areas[0][0].is_near(80.0, 1e-9)
 }
 
 test "a berth never reaches past the middle of the canal" {
   wide = Pier { ..pier("A", 50), width_m: 50.0 }
-  expect Berths(straight(100.0), [wide]).areas[0].is_near(200.0, 1e-9)
+  expect Berths(straight(100.0), [wide]).areas[0][0].is_near(200.0, 1e-9)
 }
 
 test "a packet's energy is shared among the seconds that it spends in the berth" {

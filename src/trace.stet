@@ -15,8 +15,8 @@ pub data Trace {
   // One for each packet that was released.
   endings: List<Ending>,
 
-  // One for each pier.
-  exposures: List<Exposure>,
+  // For each pier, one for each of its stretches.
+  exposures: List<List<Exposure>>,
 
   // For each pier, the part of the canal whose packets reached it.
   sources: List<Span?>,
@@ -43,15 +43,15 @@ pub fn Trace.new(
     if leg.span.overlap(part) is some(span) { shed(survey, leg, direction, span, edit releases) }
   }
 
-  var exposures = List.filled(survey.piers.size, Exposure())
+  var exposures = survey.piers.map(pier => pier.stretches().map(_ => Exposure()))
   var sources = List<Span?>.filled(survey.piers.size, none)
   endings = releases.map(release => {
     var packet = copy release.packet
     origin = Span { from: release.meter, to: release.meter + 1 }
     packet.follow(water, (state, distance) => {
-      survey.berths.measure(state, distance, water.lifetime, (pier, second, density) => {
-        exposures[pier].get_or_insert(second, 0.0) += density
-        sources[pier] = origin.joined(sources[pier] else origin)
+      survey.berths.measure(state, distance, water.lifetime, (berth, second, density) => {
+        exposures[berth.pier][berth.stretch].get_or_insert(second, 0.0) += density
+        sources[berth.pier] = origin.joined(sources[berth.pier] else origin)
       })
     })
   })
