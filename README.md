@@ -88,6 +88,8 @@ Proved, for every input, and where each proof stops:
 - **Boarding.** Every stop of every departure is judged, at any hour, from the second that the boat
   arrives under the plan's slow zones to the second that it leaves. A pier passes exactly when none of
   those seconds is over its limit. Working out the wave heights is only tested.
+- **Long piers.** A pier's stretches lie where "The model" says, and the pier's height is never below
+  any of theirs. That it's no higher, and which water each stretch measures, are only tested.
 - **Minutes.** A trip takes as long as its meters and its stops do. A zone's delay is exactly the time
   that a trip would save without it, and a service's total is the time that it would save without them
   all. Those are in microseconds, and printing them as minutes is only tested.
@@ -97,12 +99,12 @@ Proved, for every input, and where each proof stops:
   that was checked. Reading the JSON, the defaults, the outline and the half-life are only tested.
 
 Checked on every run: before a plan is shown or saved, the whole timetable is simulated with it, and
-the waves must be within the pier's limit whenever a boat stands at one of its stops. The plan must
-also keep to `--max-wall`, and pass the checks that `simulate --plan` makes. It's proved that none of
-this can be skipped. That the search finds a plan at all is only tested. It finds one if a single
-measured speed everywhere, or no slowing, would do, either with no walls or with every wall lined
-within `--max-wall`. Beyond that it's greedy, so it may miss a cheaper plan, or find none where one
-exists.
+the waves at every stretch of a pier must be within its limit whenever a boat stands there. The plan
+must also keep to `--max-wall`, and pass the checks that `simulate --plan` makes. It's proved that
+none of this can be skipped. That the search finds a plan at all is only tested. It finds one if a
+single measured speed everywhere, or no slowing, would do, either with no walls or with every wall
+lined within `--max-wall`. Beyond that it's greedy, so it may miss a cheaper plan, or find none where
+one exists.
 
 Only tested: the wave physics, the report and its exit code, that `simulate` runs the plan that it's
 given, and that a run ends without a crash. The heights in every second, the boardings and the count

@@ -27,6 +27,9 @@ pub data Waves { densities: List<F64>, heights: List<Int> }
 pub fn PierDay.new(survey: Survey, traces: [Trace], pier: Int) -> PierDay {
   claim result.limit == survey.piers[pier].limit_cm
 
+  // It never looks calmer than any of its stretches.
+  claim covers_stretches(survey, traces, pier, result.heights)
+
   // No stop of any departure is left out, at any hour.
   claim every i, service in survey.services {
     every departure in service.departures {
@@ -66,10 +69,26 @@ pub fn PierDay.new(survey: Survey, traces: [Trace], pier: Int) -> PierDay {
   PierDay { limit: survey.piers[pier].limit_cm, densities, heights, boardings }
 }
 
+pub spec fn covers_stretches(survey: Survey, traces: [Trace], pier: Int, heights: [Int]) -> Bool {
+  every stretch in 0..survey.piers[pier].stretches().size {
+    is_never_above(stretch_waves(survey, traces, pier, stretch).heights, heights)
+  }
+}
+
+pub spec fn is_never_above(heights: [Int], bounds: [Int]) -> Bool {
+  heights.size <= bounds.size and every second, height in heights { height <= bounds[second] }
+}
+
 // In each second, the highest of the waves at a pier's stretches.
 fn roughest_waves(survey: Survey, traces: [Trace], pier: Int) -> Waves {
+  claim covers_stretches(survey, traces, pier, result.heights)
+
   var roughest = stretch_waves(survey, traces, pier, 0)
   for stretch in 1..survey.piers[pier].stretches().size {
+    invariant every done in 0..stretch {
+      is_never_above(stretch_waves(survey, traces, pier, done).heights, roughest.heights)
+    }
+
     roughest.raise_to(stretch_waves(survey, traces, pier, stretch))
   }
 
@@ -97,6 +116,8 @@ fn Waves.grow_to(edit self, seconds: Int) {
 }
 
 fn Waves.raise_to(edit self, other: Waves) {
+  claim is_never_above(old @heights, @heights) and is_never_above(other.heights, @heights)
+
   @grow_to(other.heights.size)
   for second, density in other.densities { @densities[second] = max(@densities[second], density) }
   for second, height in other.heights { @heights[second] = max(@heights[second], height) }

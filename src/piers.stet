@@ -29,6 +29,17 @@ const stretch_spacing = 10
 // People board at one spot, so a long pier is judged in overlapping stretches, and not by its
 // average. A short pier is a single stretch.
 pub fn Pier.stretches(self) -> List<Span> {
+  // Each is 20 m of the pier, or all of a shorter one.
+  claim every span in result {
+    @from_m <= span.from and span.to <= @to_m and span.size() == min(@to_m - @from_m, 20)
+  }
+
+  // They run from one end to the other, 10 m apart, or less for the last.
+  claim result.size > 0 and result[0].from == @from_m and result[result.size - 1].to == @to_m
+  claim every i in 0..result.size - 1 {
+    result[i].from == @from_m + 10 * i and 0 < result[i + 1].from - result[i].from <= 10
+  }
+
   last = Span { from: max(@from_m, @to_m - stretch_meters), to: @to_m }
   var stretches = List<Span>()
   for from in @from_m..last.from by stretch_spacing {

@@ -2,9 +2,9 @@
 // cheaper plan, but it doesn't have to be trusted: a whole simulation has the last word.
 import parallel
 import ./layout { Change, Layout, usable_limits }
-import ./pier_day { PierDay, is_safe }
+import ./pier_day { PierDay, is_safe, stretch_waves }
 import ./plan { Plan }
-import ./simulation { simulate, simulate_pier, simulate_pier_in_step }
+import ./simulation { Simulation, simulate, simulate_pier, simulate_pier_in_step }
 import ./survey { Survey }
 import ./timetable { micros_per_second }
 import ./units { Meters, Span, Speed }
@@ -41,6 +41,9 @@ pub fn propose(survey: Survey, preferences: Preferences) -> Plan {
     is_calm_at_every_stop(survey, result, simulate(survey, result).days)
   }
 
+  // That holds wherever along a pier they board.
+  claim if succeeds { is_calm_at_every_stretch(survey, simulate(survey, result)) }
+
   // It's a plan that `simulate --plan` accepts.
   claim if succeeds { survey.accepts(result) }
   claim if succeeds and preferences.max_wall is some(most) { result.wall_length() <= most }
@@ -66,6 +69,18 @@ spec fn is_calm_at_every_stop(survey: Survey, plan: Plan, days: [PierDay]) -> Bo
           days.get(stop.pier) is some(day)
             and day.heights.get(second) is some(height)
             and height <= survey.piers[stop.pier].limit_cm.units
+        }
+      }
+    }
+  }
+}
+
+spec fn is_calm_at_every_stretch(survey: Survey, simulation: Simulation) -> Bool {
+  every i, pier in survey.piers {
+    every stretch in 0..pier.stretches().size {
+      every second, height in stretch_waves(survey, simulation.traces, i, stretch).heights {
+        every window in simulation.days[i].boardings {
+          if window.first <= second <= window.last { height <= pier.limit_cm.units }
         }
       }
     }

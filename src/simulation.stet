@@ -1,7 +1,7 @@
 // Runs the timetable under a plan.
 import parallel
 import ./packet { Water }
-import ./pier_day { PierDay, has_window, is_safe }
+import ./pier_day { PierDay, covers_stretches, has_window, is_safe }
 import ./plan { Plan }
 import ./survey { Survey }
 import ./timetable { micros_per_second }
@@ -16,6 +16,9 @@ pub fn simulate(survey: Survey, plan: Plan) -> Simulation {
   // Every pier is judged, and by its own limit.
   claim result.days.size == survey.piers.size
   claim every i, day in result.days { day.limit == survey.piers[i].limit_cm }
+
+  // No pier looks calmer than any of its stretches.
+  claim every i, day in result.days { covers_stretches(survey, result.traces, i, day.heights) }
 
   // Each service runs its own trip under this plan, and leaves on time.
   claim result.traces.size == survey.services.size
