@@ -107,6 +107,41 @@ test "a plan that calms only part of a long pier doesn't pass" with scenarios {
   })
 }
 
+test "a boat that leaves after midnight meets the evening's last one" with scenarios {
+  var survey = market(290, 310, 50.0)
+  survey.services[0].departures = ["23:59:50", "24:00:05"]
+  with_tool(() => {
+    write_file("night.json", json.encode(survey))
+    expect run_command("simulate night.json") == CommandResult {
+      exit_code: 1,
+      stdout: """
+        Highest waves
+        Pier      Limit  Boarding        At  Any time  Verdict
+        Market  50.0 cm   56.2 cm  24:01:08   56.2 cm  OVER
+
+        2,400 packets were released. When the last boat left, at 24:02:33,
+        2,148 were traveling, 116 had faded and 136 were gone from the canal.
+
+        Waves are over the limit during boarding at 1 pier.
+
+        """,
+    }
+  })
+}
+
+test "a departure is refused from 48:00" with scenarios {
+  var survey = market(290, 310, 50.0)
+  survey.services[0].departures = ["47:59:59", "48:00"]
+  with_tool(() => {
+    write_file("late.json", json.encode(survey))
+    expect run_command("simulate late.json") == CommandResult {
+      exit_code: 2,
+      stderr: `wakes: late.json: "services[0].departures[1]": must be a time of day, such as 09:30`
+        + "\n",
+    }
+  })
+}
+
 test "a speed outside the measured table is refused, in a timetable or a plan" with scenarios {
   with_tool(() => {
     write_file("fast.json", small_json.replace(`"speed_kmh": 16`, `"speed_kmh": 25`))
