@@ -64,6 +64,6 @@ test "waves that fade within seconds match the full model" {
 
 test "a drawn survey matches the full model, under a drawn plan" (seed: u64) {
   var rng = random.new(seed)
-  survey = drawn.survey(edit rng, [0, 7 * 3600, 24 * 3600 - 60][rng.below(3)])
+  survey = drawn.survey(edit rng, [0, 7 * 3600, 24 * 3600 - 60, 24 * 3600 - 30][rng.below(4)])
   compare(json.encode(survey), drawn.plan(edit rng, survey))
 }

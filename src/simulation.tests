@@ -1,4 +1,8 @@
-import ./pier_day { Window }
+import json
+import random
+import ./census { Census }
+import ./drawn
+import ./pier_day { Peak, Window }
 import ./plan { BankSection, SlowZone }
 import ./samples { small, small_with }
 
@@ -73,4 +77,24 @@ test "a boarding after midnight is judged like any other" {
   by_night = simulate(small_with(`["07:01:10"]`, `["23:59:59"]`), Plan {}).days[1]
   expect by_night.boardings.last() == Window { first: 24 * 3600 + 14, last: 24 * 3600 + 34 }
   expect by_night.heights[24 * 3600 - 1..] == by_day.heights[12 * 3600..]
+}
+
+test "moving every departure by the same time changes no height, verdict or count" (seed: u64) {
+  var rng = random.new(seed)
+  shift = [24 * 3600 - 30, 48 * 3600 - 60, rng.below(48 * 3600 - 60)][rng.below(3)]
+  var same_rng = copy rng
+  written = drawn.survey(edit rng, 0)
+  early = Survey.read(json.encode(written))
+  late = Survey.read(json.encode(drawn.survey(edit same_rng, shift)))
+  plan = early.read_plan(json.encode(drawn.plan(edit rng, written)))
+  (before, after) = (simulate(early, plan), simulate(late, plan))
+  for pier, day in before.days {
+    moved = after.days[pier]
+    expect moved.heights == List.filled(shift, 0) + day.heights
+    expect moved.meets_limit() == day.meets_limit()
+    expect moved.boarding_peak()
+      == day.boarding_peak().map(peak => Peak { ..peak, second: peak.second + shift })
+  }
+
+  expect Census(late.services, after.traces) == Census(early.services, before.traces)
 }
