@@ -9,9 +9,6 @@
 - **Do boats run on beyond the survey's ends?** No waves come in from there, so a pier near an end
   looks calmer: that boat gives 18.6 cm at a pier in the first 20 m. Such piers could be refused, or
   warned about.
-- **Do any boats leave after midnight?** `00:05` is the start of the same day, and `24:05` is refused,
-  so such a boat never meets the evening's last ones. Two boats 15 s apart give 39.6 cm at noon, and
-  33.5 cm across midnight. Departures could be allowed hours past 24.
 - **Should a `--step` of 1 or 2 be refused?** A wake's three waves take turns, a meter each, and a
   plan that fine can line just the meters that one of them strikes. Three 1 m panels took a pier from
   33.5 to 30.9 cm, and did nothing once the survey began a meter earlier. It's allowed, and README.md
@@ -35,6 +32,8 @@
    `simulate --plan` accepts it.
 5. The minutes shown for a slow zone are the minutes that it really adds to a trip.
 6. Waves stay in the water. They leave only through an open end or an opening in a bank.
+7. Moving every departure by the same number of seconds, across midnight or not, changes no height,
+   verdict or count of packets.
 
 ## Other rules
 - Both ends of the canal are open. Every trip runs its whole length, along the middle, and its
@@ -43,7 +42,7 @@
 - The time that a meter takes is rounded down to a microsecond.
 - The water between two sections is as deep as their average. A berth never reaches past the middle
   of the canal, whatever its `width_m` is.
-- The timetable is one day's, and doesn't repeat. A trip that ends after midnight shows hours past 24.
+- The timetable doesn't repeat. A report's hours go on past 24, and past 48 if a trip ends that late.
 - Packets are counted at the moment when the last boat leaves the canal. The "Any time" height also
   covers the waves after that.
 - A wave exactly at the limit passes. Heights are rounded up to a millimeter. A pier where no boat

@@ -44,7 +44,7 @@ meters along the middle of the canal, from its first section. Left and right are
 | `openings` | Optional. Mouths of side canals, where waves leave: `bank`, `from_m`, `to_m`. |
 | `piers` | `name`, `bank`, `from_m`, `to_m` and `limit_cm`. Waves are measured in the water up to `width_m` (4) from the wall. |
 | `boats` | `name`, and `wakes`: rows of `speed_kmh` and `height_cm` (crest to trough, near the boat), slowest first. |
-| `services` | `name`, `boat`, `direction` (`outbound` from the first section, or `inbound`), `speed_kmh`, `stops` (pier names), `boarding_s` at each, and `departures` (`HH:MM` or `HH:MM:SS`). |
+| `services` | `name`, `boat`, `direction` (`outbound` from the first section, or `inbound`), `speed_kmh`, `stops` (pier names), `boarding_s` at each, and `departures` (`HH:MM` or `HH:MM:SS`, up to `47:59:59`). Hours from 24 mean the next day, so write `24:05` for a boat that follows `23:55`. `00:05` is the start of the first day. |
 | `wall_reflection`, `absorber_reflection` | The part of a wave's energy that a plain wall (0.8) and an absorbing one (0.2) send back. |
 | `half_life_s` | The time in which a traveling wave loses half its energy (30). |
 | `wake_s` | How long one wake takes to run past a place (10). |
@@ -70,7 +70,7 @@ A pier can also look calmer than it is in these cases:
 - It's near an end of the survey, where no waves come in. Survey as far past it as the boats run, or
   for a few hundred meters.
 - The sections beside it are slanted. Draw them square to the canal.
-- A boat runs early or late, or leaves after midnight. Only one day's exact timetable is simulated.
+- A boat runs early or late. Only the exact timetable is simulated.
 
 ## What's proved, and what isn't
 

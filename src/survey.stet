@@ -1,8 +1,8 @@
 // Reads and checks what the operator supplies: the canal, its piers, the boats and the timetable.
 import json { Json }
-import time
 import ./banks { Banks, Reflection }
 import ./canal { Bank, Canal, Section }
+import ./clock_time { ClockTime }
 import ./piers { Berths, Pier }
 import ./plan { BankSection, Plan, zones_fit }
 import ./timetable { BoardingSeconds, Direction, Service, Stop }
@@ -11,7 +11,7 @@ import ./wake_table { WakeTable, is_measured }
 
 type HalfLife = F64 where 1.0 <= it <= 600.0, "must be 1 to 600"
 pub type WakeSeconds = Int where 1 <= it <= 60
-type Departure = time.TimeOfDay where it.ms == 0, "must be a whole second"
+type Departure = ClockTime where it.ms == 0, "must be a whole second"
 type Departures = List<Departure> where it.size > 0, "must have at least one time"
 
 data BoatEntry { name: Name, wakes: WakeTable }
@@ -153,7 +153,7 @@ fn SurveyFile.service(self, entry: ServiceEntry) -> Service {
     speed: entry.speed_kmh,
     stops,
     boarding_seconds: entry.boarding_s,
-    departures: entry.departures.map(departure => departure.ms_since_midnight() / 1000),
+    departures: entry.departures.map(departure => departure.seconds_since_midnight()),
   }
 
   _ = service.height_at(service.speed) catch e { fail refusal(e.message()) }

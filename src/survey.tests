@@ -45,7 +45,7 @@ test "a value out of range, or a misspelled field, is refused with its place" {
   expect complaint(`"half_life_s"`, `"halflife_s"`).contains("halflife_s")
   expect complaint(`"depth_m": 3`, `"depth_m": 0`) == `"sections[0].depth_m": must be 0.1 to 100`
   expect complaint(`"to_m": 90`, `"to_m": 70`) == `"piers[0]": must have from_m before to_m`
-  expect complaint(`["07:01:10"]`, each("[]", `["24:00"]`, `["07:01:10.5"]`)).contains("departures")
+  expect complaint(`["07:01:10"]`, each("[]", `["48:00"]`, `["07:01:10.5"]`)).contains("departures")
 }
 
 test "a plan's zones must be apart, inside the canal and at measured speeds" {
