@@ -1,5 +1,6 @@
+import json
 import ./plan { Plan }
-import ./samples { small, small_with }
+import ./samples { market, small, small_with }
 import ./simulation
 import ./survey { Survey }
 
@@ -36,4 +37,13 @@ test "a boat with no wake releases packets that have already faded" {
   var survey = small_with(`"height_cm": 30`, `"height_cm": 0`)
   survey.services.truncate(1)
   expect census_of(survey) == Census { released: 2 * 2 * 301, faded: 2 * 2 * 301 }
+}
+
+test "the count is the same at any hour, when two packets fade just as the boat leaves" {
+  var written = market(290, 310, 50.0)
+  written.half_life_s = 1.021067190103
+  written.services[0].speed_kmh = 17.0
+  at_noon = census_of(Survey.read(json.encode(written)))
+  written.services[0].departures = [each("00:00", "23:00")]
+  expect census_of(Survey.read(json.encode(written))) == at_noon
 }
