@@ -1,8 +1,10 @@
 import json
+import random
 import ./plan { Plan }
 import ./samples { market, small, small_with }
 import ./simulation
 import ./survey { Survey }
+import ./timetable { Trip }
 
 fn census_of(survey: Survey) -> Census {
   Census(survey.services, simulation.simulate(survey, Plan {}).traces)
@@ -46,4 +48,15 @@ test "the count is the same at any hour, when two packets fade just as the boat 
   at_noon = census_of(Survey.read(json.encode(written)))
   written.services[0].departures = [each("00:00", "23:00")]
   expect census_of(Survey.read(json.encode(written))) == at_noon
+}
+
+test "the count is taken at exactly the end of the last trip, whenever that leaves" (seed: u64) {
+  var rng = random.new(seed)
+  service = Service { ..small().services[0], departures: [rng.below(48 * 3600)] }
+  trip = Trip { legs: [], boardings: [], duration: 1 + rng.below(3600 * micros_per_second) }
+  end = F64(trip.duration) / 1e6
+  just_after = F64.from_bits(end.bits() + 1)
+  endings = [end, just_after].map(time => Ending { fate: :faded, time })
+  trace = Trace { trip, released: 2, endings, exposures: [], sources: [] }
+  expect Census([service], [trace]) == Census { released: 2, traveling: 1, faded: 1 }
 }
