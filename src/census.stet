@@ -14,12 +14,14 @@ pub type Census {
   // Every packet is counted once.
   claim @released == @traveling + @faded + @gone
 
-// When the last boat leaves the canal, in seconds since midnight.
-pub fn closing_time(services: [Service], traces: [Trace]) -> F64 {
-  var latest = 0.0
+// When the last boat leaves the canal, in microseconds since midnight. A float would be rounded
+// differently at each hour, and so could change the count.
+pub fn closing_time(services: [Service], traces: [Trace]) -> Int {
+  var latest = 0
   for i, service in services {
-    duration = F64(traces[i].trip.duration) / F64(micros_per_second)
-    for departure in service.departures { latest = max(latest, F64(departure) + duration) }
+    for departure in service.departures {
+      latest = max(latest, departure * micros_per_second + traces[i].trip.duration)
+    }
   }
 
   latest
@@ -41,7 +43,8 @@ pub fn Census.new(services: [Service], traces: [Trace]) -> Census {
     for done, departure in service.departures {
       invariant census.released == before + done * traces[i].endings.size
 
-      census.add_trip(traces[i].endings, closing - F64(departure))
+      elapsed = F64(closing - departure * micros_per_second) / F64(micros_per_second)
+      census.add_trip(traces[i].endings, elapsed)
     }
   }
 

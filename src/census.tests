@@ -28,7 +28,7 @@ test "a packet is traveling until the moment that it ends" {
 test "the count is taken when the last boat leaves, and covers every trip" {
   survey = small()
   expect closing_time(survey.services, simulation.simulate(survey, Plan {}).traces)
-    .is_near(7.0 * 3600.0 + 120.0 + 60.2 + 60.0, 1e-6)
+    == (7 * 3600 + 120 + 60) * micros_per_second + 60_200_000
 
   census = census_of(survey)
   expect census.released == 3 * 2 * 301

@@ -87,8 +87,7 @@ fn pier_verdict(day: PierDay) -> Str {
 
 fn packets_line(survey: Survey, simulation: Simulation) -> Text {
   census = Census(survey.services, simulation.traces)
-  closing = closing_time(survey.services, simulation.traces).floor().to_int()
-    else panic("a trip's time is finite")
+  closing = closing_time(survey.services, simulation.traces) / micros_per_second
   """
     {census.released.with_commas()} packets were released. When the last boat left, at {clock(closing)},
     {census.traveling.with_commas()} were traveling, {census.faded.with_commas()} had faded and {census.gone.with_commas()} were gone from the canal.
