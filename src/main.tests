@@ -11,6 +11,11 @@ fn with_tool(scene: fn()) {
   scenarios.run(main, autostart: false, files: [("canal.json", small_json)], scene)
 }
 
+fn end_warning(pier: Str) -> Text {
+  "wakes: warning: {pier} is less than 100 m from an end of the survey, so its waves may be shown "
+    + "too low\n"
+}
+
 test "simulate shows each pier's waves, and exits with 1 if one is over its limit" with scenarios {
   with_tool(() => {
     expect run_command("simulate canal.json") == CommandResult {
@@ -138,6 +143,26 @@ test "a departure is refused from 48:00" with scenarios {
       exit_code: 2,
       stderr: `wakes: late.json: "services[0].departures[1]": must be a time of day, such as 09:30`
         + "\n",
+    }
+  })
+}
+
+test "a pier at an end of the survey gets a warning, and the usual report" with scenarios {
+  with_tool(() => {
+    write_file("terminal.json", json.encode(market(0, 20, 30.0)))
+    expect run_command("simulate terminal.json") == CommandResult {
+      stdout: """
+        Highest waves
+        Pier      Limit  Boarding        At  Any time  Verdict
+        Market  30.0 cm   27.1 cm  12:00:10   27.1 cm  ok
+
+        1,200 packets were released. When the last boat left, at 12:02:28,
+        1,192 were traveling, 8 had faded and 0 were gone from the canal.
+
+        Every pier meets its limit during boarding.
+
+        """,
+      stderr: end_warning("Market"),
     }
   })
 }
