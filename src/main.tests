@@ -167,6 +167,29 @@ test "a pier at an end of the survey gets a warning, and the usual report" with 
   })
 }
 
+test "both commands warn of just the piers that come within 100 m of an end, in order" (seed: u64)
+    with scenarios {
+  var rng = random.new(seed), survey = market(0, 20, [1.0, 500.0][rng.below(2)]), warnings = ""
+  for name in ["ท่าเรือ", "Wat Saket", "Bobae", "Asok"] {
+    (size, gap) = (1 + rng.below(60), [0, 99, 100, 101, rng.below(300)][rng.below(5)])
+    from_m = [gap, 600 - gap - size][rng.below(2)]
+    survey.piers.push(written.Pier { ..survey.piers[0], name, from_m, to_m: from_m + size })
+  }
+
+  rng.shuffle(edit survey.piers)
+  for pier in survey.piers {
+    if [pier.from_m, pier.to_m].any(place => place < 100 or 600 - place < 100) {
+      warnings.add(end_warning(pier.name))
+    }
+  }
+
+  command = ["simulate piers.json", "plan piers.json --step 1000"][rng.below(2)]
+  with_tool(() => {
+    write_file("piers.json", json.encode(survey))
+    expect run_command(command).stderr == warnings
+  })
+}
+
 test "a speed outside the measured table is refused, in a timetable or a plan" with scenarios {
   with_tool(() => {
     write_file("fast.json", small_json.replace(`"speed_kmh": 16`, `"speed_kmh": 25`))
