@@ -6,9 +6,6 @@
   it. No margin is added for boats that run early or late, so a plan can rely on two boats missing
   each other. Under the example's plan, if Local east runs 30 s late, Temple gets 29.0 cm against a
   limit of 25. A margin would make plans dearer.
-- **Do boats run on beyond the survey's ends?** No waves come in from there, so a pier near an end
-  looks calmer: that boat gives 18.6 cm at a pier in the first 20 m. Such piers could be refused, or
-  warned about.
 - **Should a `--step` of 1 or 2 be refused?** A wake's three waves take turns, a meter each, and a
   plan that fine can line just the meters that one of them strikes. Three 1 m panels took a pier from
   33.5 to 30.9 cm, and did nothing once the survey began a meter earlier. It's allowed, and README.md
@@ -55,6 +52,8 @@
   an opening ends there, whatever `--step` is.
 - When no plan is found, the piers' waves at the search's end are shown, but not its measures, and the
   `--out` file is left as it was. `--out` can't be the survey.
+- The warnings of piers near an end come in the survey's order, before any search. A run that's
+  refused gives none.
 - The same input always gives the same plan.
 - An unknown field is refused, and so is a number outside these ranges, which are there to catch a
   wrong unit: speeds of 1 to 200 km/h (two decimals), heights up to 500 cm (one decimal), depths of

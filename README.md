@@ -68,7 +68,8 @@ its stretches' heights, in every report and every plan.
 
 A pier can also look calmer than it is in these cases:
 - It's near an end of the survey, where no waves come in. Survey as far past it as the boats run, or
-  for a few hundred meters.
+  for a few hundred meters. Both commands warn, on standard error, of each pier with any part less
+  than 100 m from an end. That changes neither the report nor the exit code.
 - The sections beside it are slanted. Draw them square to the canal.
 - A boat runs early or late. Only the exact timetable is simulated.
 

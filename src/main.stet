@@ -3,6 +3,7 @@ import cli
 import io
 import json
 import system
+import ./piers { end_margin_meters }
 import ./plan { Plan }
 import ./planner { Length, Preferences, propose }
 import ./report
@@ -60,6 +61,15 @@ fn print(text: Str) {
   io.write_stdout(text) catch e { fail Failure.lost_output("the report is incomplete: {e}") }
 }
 
+fn warn_of_ends(survey: Survey) {
+  for pier in survey.piers {
+    if not pier.is_near_an_end(survey.canal) { continue }
+    warning = "{pier.name} is less than {end_margin_meters} m from an end of the survey, "
+      + "so its waves may be shown too low"
+    Log.line("wakes: warning: {system.unquoted_line(warning)}")
+  }
+}
+
 fn run_simulate(survey_file: cli.File, options: SimulateOptions) -> u8 {
   // A plan that the operator wrote is never simulated unless it can be carried out.
   claim before simulate(surveyed, tried) { surveyed.accepts(tried) }
@@ -71,6 +81,7 @@ fn run_simulate(survey_file: cli.File, options: SimulateOptions) -> u8 {
     Plan {}
   }
 
+  warn_of_ends(survey)
   simulation = simulate(survey, plan)
   print(report.simulation_report(survey, simulation))
   if simulation.meets_limits() { 0 } else { 1 }
@@ -79,6 +90,9 @@ fn run_simulate(survey_file: cli.File, options: SimulateOptions) -> u8 {
 fn run_plan(survey_file: cli.File, options: PlanOptions) -> u8 {
   // The plan is held to the wall that the operator allowed.
   claim before propose(_, asked) { asked.max_wall == options.max_wall }
+
+  // The operator doesn't wait through a search for the warnings.
+  claim before propose(_, _) { warn_of_ends called }
 
   survey = load(survey_file, source => Survey.read(source))
   if options.out is some(out) {
@@ -89,6 +103,7 @@ fn run_plan(survey_file: cli.File, options: PlanOptions) -> u8 {
     if is_survey { fail Failure.bad_input("--out would overwrite the survey") }
   }
 
+  warn_of_ends(survey)
   preferences = Preferences {
     step: options.step,
     max_wall: options.max_wall,

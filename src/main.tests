@@ -32,6 +32,7 @@ test "simulate shows each pier's waves, and exits with 1 if one is over its limi
         Waves are over the limit during boarding at 2 piers.
 
         """,
+      stderr: end_warning("Market") + end_warning("Temple"),
     }
   })
 }
@@ -244,6 +245,7 @@ test "plan shows its measures with their minutes, and saves a plan that simulate
         Every pier meets its limit during boarding.
 
         """,
+      stderr: end_warning("Market") + end_warning("Temple"),
     }
 
     replayed = run_command("simulate canal.json --plan plan.json")

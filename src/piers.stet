@@ -23,6 +23,13 @@ pub fn Pier.span(self) -> Span { Span { from: @from_m, to: @to_m } }
 // Where a boat stops.
 pub fn Pier.middle(self) -> Meters { (@from_m + @to_m) / 2 }
 
+pub const end_margin_meters = 100
+
+// No waves come in from beyond the survey, so a pier near one of its ends may look too calm.
+pub fn Pier.is_near_an_end(self, canal: Canal) -> Bool {
+  @from_m < end_margin_meters or canal.length() - @to_m < end_margin_meters
+}
+
 const stretch_meters = 20
 const stretch_spacing = 10
 
