@@ -289,6 +289,32 @@ test "a plan never overwrites its survey, and one that can't be saved exits with
   })
 }
 
+test "an --out in a missing folder is refused, before a search that would find nothing"
+    with scenarios {
+  with_tool(() => {
+    write_file("strict.json", json.encode(market(290, 310, 1.0)))
+    expect run_command("plan strict.json --out nodir/plan.json") == CommandResult {
+      exit_code: 3,
+      stderr: "wakes: the plan can't be saved: nodir/plan.json: its folder doesn't exist\n",
+    }
+  })
+}
+
+test "a plan that can't be saved is still shown in full" with scenarios {
+  with_tool(() => {
+    shown = run_command("plan canal.json --step 1000")
+    write_file("plan.json", "\{}")
+    scenarios.set_disk_fault(:full)
+    expect run_command("plan canal.json --step 1000 --out plan.json") == CommandResult {
+      exit_code: 3,
+      stdout: shown.stdout,
+      stderr: shown.stderr + "wakes: the plan wasn't saved: plan.json: the disk is full\n",
+    }
+
+    expect read_file("plan.json") == "\{}"
+  })
+}
+
 test "whatever fails, the saved plan is the old one or the new one" with scenarios {
   with_tool(() => {
     write_file("plan.json", "\{}")
