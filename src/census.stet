@@ -19,8 +19,9 @@ pub type Census {
 pub fn closing_time(services: [Service], traces: [Trace]) -> Int {
   var latest = 0
   for i, service in services {
+    duration = traces[i].trip.duration
     for departure in service.departures {
-      latest = max(latest, departure * micros_per_second + traces[i].trip.duration)
+      latest = max(latest, departure * micros_per_second + duration)
     }
   }
 
