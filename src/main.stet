@@ -91,6 +91,9 @@ fn run_plan(survey_file: cli.File, options: PlanOptions) -> u8 {
   // The plan is held to the wall that the operator allowed.
   claim before propose(_, asked) { asked.max_wall == options.max_wall }
 
+  // A plan that was found is always shown, whatever else fails.
+  claim after propose(_, _) returned found { print_plan(plan: found) called }
+
   // The operator doesn't wait through a search for the warnings.
   claim before propose(_, _) { warn_of_ends called }
 
@@ -116,9 +119,11 @@ fn run_plan(survey_file: cli.File, options: PlanOptions) -> u8 {
   }
 
   if options.out is some(out) { save_plan(out.path(), plan) }
-  print(report.plan_report(survey, plan))
+  print_plan(survey, plan)
   0
 }
+
+fn print_plan(survey: Survey, plan: Plan) { print(report.plan_report(survey, plan)) }
 
 fn save_plan(path: Path, plan: Plan) {
   // The file holds this very plan.

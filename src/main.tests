@@ -300,6 +300,40 @@ test "an --out in a missing folder is refused, before a search that would find n
   })
 }
 
+test "an --out that's a folder, or isn't in one, is refused however it's written" with scenarios {
+  (out, reason) = each(
+    ("plans", "it's a folder"),
+    ("plans/", "it's a folder"),
+    ("nodir/", "it's a folder"),
+    (".", "it's a folder"),
+    ("plans/..", "it's a folder"),
+    ("/nodir/plan.json", "its folder doesn't exist"),
+    ("plans/nodir/plan.json", "its folder doesn't exist"),
+    ("nodir/../plan.json", "its folder doesn't exist"),
+    ("plans/old.json/plan.json", "its folder doesn't exist"),
+  )
+
+  with_tool(() => {
+    write_file("plans/old.json", "\{}")
+    write_file("market.json", json.encode(market(290, 310, each(1.0, 500.0))))
+    expect run_command("plan market.json --step 1000 --out {out}")
+      == CommandResult { exit_code: 3, stderr: "wakes: the plan can't be saved: {out}: {reason}\n" }
+  })
+}
+
+test "an --out in another folder is saved, or left alone when there's no plan" with scenarios {
+  with_tool(() => {
+    write_file("plans/old.json", "old")
+    write_file("strict.json", json.encode(market(290, 310, 1.0)))
+    out = each("plans/old.json", "plans/new.json", "plans/../new.json")
+    expect run_command("plan strict.json --step 1000 --out {out}").exit_code == 1
+    expect read_file("plans/old.json") == "old"
+    expect read_file("plans/new.json") is none and read_file("new.json") is none
+    expect run_command("plan canal.json --step 1000 --out {out}").exit_code == 0
+    expect run_command("simulate canal.json --plan {out}").exit_code == 0
+  })
+}
+
 test "a plan that can't be saved is still shown in full" with scenarios {
   with_tool(() => {
     shown = run_command("plan canal.json --step 1000")
