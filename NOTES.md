@@ -52,6 +52,8 @@
   an opening ends there, whatever `--step` is.
 - When no plan is found, the piers' waves at the search's end are shown, but not its measures, and the
   `--out` file is left as it was. `--out` can't be the survey.
+- An `--out` that ends in a slash counts as a folder. One that can't even be looked up, such as a loop
+  of links, also exits with 3 before the search, since it can't be told apart from the survey.
 - The warnings of piers near an end come in the survey's order, before any search. A run that's
   refused gives none.
 - The same input always gives the same plan.

@@ -24,7 +24,7 @@ times. Each service's total follows, and then each pier's waves and the count of
 
 | Option of `plan` | |
 |-|-|
-| `--out PLAN` | Save the plan, to edit or to pass to `simulate --plan`. |
+| `--out PLAN` | Save the plan, to edit or to pass to `simulate --plan`. If `PLAN` is a folder, or its folder doesn't exist, that's said before the search, with no report. If saving fails later, the report is still printed. Both exit with 3. |
 | `--max-wall METERS` | Build at most this much wall. With 0, it only uses slow zones. |
 | `--wall-per-minute METERS` | The wall that's worth building to save a minute on the average trip (1000). |
 | `--step METERS` | Zones and walls begin and end at multiples of this (50). Half the step takes about four times as long. Use 5 or more, since shorter walls can pass here and do nothing in a real canal. |

@@ -3,6 +3,7 @@ import cli
 import io
 import json
 import system
+import unix { FileInfo }
 import ./piers { end_margin_meters }
 import ./plan { Plan }
 import ./planner { Length, Preferences, propose }
@@ -52,6 +53,14 @@ claim never uses io.save except [save_plan]
 // The ways that a run can fail. Each one holds the message for the user.
 type Failure = bad_input(Text) | lost_output(Text)
 
+// Returns the exit code.
+fn report_failure(failure: Failure) -> u8 {
+  match failure {
+    :bad_input(message) => io.report(2, "wakes: {system.unquoted_line(message)}")
+    :lost_output(message) => io.report(3, "wakes: {system.unquoted_line(message)}")
+  }
+}
+
 fn load<T: Owned>(file: cli.File, parse: fn([u8]) -> T fails Refusal) -> T {
   source = io.read(file.path()) catch e { fail Failure.bad_input(e.unquoted()) }
   parse(source) catch e { fail Failure.bad_input("{file}: {e.message}") }
@@ -94,16 +103,14 @@ fn run_plan(survey_file: cli.File, options: PlanOptions) -> u8 {
   // A plan that was found is always shown, whatever else fails.
   claim after propose(_, _) returned found { print_plan(plan: found) called }
 
-  // The operator doesn't wait through a search for the warnings.
-  claim before propose(_, _) { warn_of_ends called }
+  // The operator doesn't wait through a search to hear of a bad --out, or for the warnings.
+  claim before propose(_, _) {
+    (options.out is none or check_out returned _) and warn_of_ends called
+  }
 
   survey = load(survey_file, source => Survey.read(source))
   if options.out is some(out) {
-    is_survey = io.is_same_file(out.path(), survey_file.path()) catch e {
-      fail Failure.lost_output(e.unquoted())
-    }
-
-    if is_survey { fail Failure.bad_input("--out would overwrite the survey") }
+    check_out(out, survey_file) catch io.Error(e) { fail Failure.lost_output(e.unquoted()) }
   }
 
   warn_of_ends(survey)
@@ -118,9 +125,32 @@ fn run_plan(survey_file: cli.File, options: PlanOptions) -> u8 {
     return 1
   }
 
-  if options.out is some(out) { save_plan(out.path(), plan) }
+  if options.out is some(out) {
+    save_plan(out.path(), plan) catch not_saved {
+      print_plan(survey, plan) catch not_shown { _ = report_failure(not_shown) }
+      fail not_saved
+    }
+  }
+
   print_plan(survey, plan)
   0
+}
+
+// It neither makes nor changes the file, since the search may find no plan.
+fn check_out(out: cli.File, survey_file: cli.File) {
+  if io.is_same_file(out.path(), survey_file.path()) {
+    fail Failure.bad_input("--out would overwrite the survey")
+  }
+
+  if out.text().ends_with("/") or io.stat(out.path())?.kind == :folder {
+    fail Failure.lost_output("the plan can't be saved: {out}: it's a folder")
+  }
+
+  // The program's limits allow this, and not a `stat` of the folder itself. Any other failure is
+  // left for the save to report.
+  if FileInfo.open_parent(out.path(), :read) is :failed(:missing | :not_folder) {
+    fail Failure.lost_output("the plan can't be saved: {out}: its folder doesn't exist")
+  }
 }
 
 fn print_plan(survey: Survey, plan: Plan) { print(report.plan_report(survey, plan)) }
@@ -143,10 +173,5 @@ fn run(command: Command) -> u8 {
 
 fn main() -> u8 {
   command = cli.read<Command>("wakes") catch e { return cli.report(e) }
-  run(command) catch failure {
-    match failure {
-      :bad_input(message) => io.report(2, "wakes: {system.unquoted_line(message)}")
-      :lost_output(message) => io.report(3, "wakes: {system.unquoted_line(message)}")
-    }
-  }
+  run(command) catch failure { report_failure(failure) }
 }

@@ -25,6 +25,19 @@ expect_text out 'over the limit during boarding at 4 piers'
 expect_exit 2 simulate missing
 expect_text err 'no such file or folder'
 
+# The real program has limits on what it may read, and has to see a missing folder within them.
+expect_exit 3 plan "$example" --out nodir/plan.json
+[ ! -s out ]
+[ "$(cat err)" = "wakes: the plan can't be saved: nodir/plan.json: its folder doesn't exist" ]
+
+expect_exit 3 plan "$example" --step 1000 --out /dev/full
+expect_text out 'Every pier meets its limit'
+expect_text err "the plan wasn't saved"
+
+mkdir plans
+expect_exit 0 plan "$example" --step 1000 --out plans/plan.json
+[ ! -s err ]
+
 expect_exit 0 plan "$example" --out plan.json
 expect_text out 'Slow to'
 expect_text out 'Absorbing wall'
