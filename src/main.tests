@@ -262,6 +262,23 @@ test "plan's options reach the search" with scenarios {
   })
 }
 
+test "a --step under 5 is refused" with scenarios {
+  with_tool(() => {
+    write_file("market.json", json.encode(market(290, 310, 50.0)))
+    expect run_command("plan market.json --step {each(1..5)}")
+      == CommandResult { exit_code: 2, stderr: "wakes: --step must be 5 to 1000000 (see --help)\n" }
+    expect run_command("plan market.json --step 5").exit_code == 0
+  })
+}
+
+test "a plan that's written by hand may have a wall of 1 m" with scenarios {
+  with_tool(() => {
+    write_file("market.json", json.encode(market(290, 310, 50.0)))
+    write_file("panel.json", `{"absorbing_walls": [{"bank": "left", "from_m": 295, "to_m": 296}]}`)
+    expect run_command("simulate market.json --plan panel.json").exit_code == 0
+  })
+}
+
 test "a calm canal is said to need nothing" with scenarios {
   with_tool(() => {
     write_file("calm.json", small_json.replace(`"limit_cm": `, `"limit_cm": 1`))
