@@ -11,12 +11,16 @@ import ./units { Meters, Span, Speed }
 
 pub type Length = Int where 1 <= it <= 1_000_000
 
+// A wake's waves take turns, a meter each. A finer plan could line just the meters that one of them
+// strikes, which would pass here and do nothing in a real canal.
+pub type Step = Int where 5 <= it <= 1_000_000
+
 pub const default_step = 50
 pub const default_wall_per_minute = 1000
 
 pub data Preferences {
   // Zones and walls begin and end at multiples of this.
-  step: Length = default_step,
+  step: Step = default_step,
 
   // The most absorbing wall that may be built.
   max_wall: Meters? = none,

@@ -81,7 +81,7 @@ test "short panels are built, though each calms a pier by less than a millimeter
   var survey = small()
   for edit service in survey.services { service.speed = 8 }
   for edit pier in survey.piers { pier.limit_cm = 4.1 }
-  expect propose(survey, Preferences { step: each(50, 10, 5, 2), max_wall: 150 }).wall_length() > 0
+  expect propose(survey, Preferences { step: each(50, 10, 5), max_wall: 150 }).wall_length() > 0
 }
 
 // A straight canal that's 3 m deep, with one pier of 20 m and one boat.
@@ -137,6 +137,6 @@ test "a plan is found whenever one limit or none would do, with every wall or no
     survey.piers[pier].limit_cm = Height.units(peak.millimeters)
   }
 
-  plan = propose(survey, Preferences { step: 4 + rng.below(50), max_wall: known.wall_length() })
+  plan = propose(survey, Preferences { step: 5 + rng.below(49), max_wall: known.wall_length() })
   expect simulate(survey, plan).meets_limits()
 }
