@@ -6,10 +6,6 @@
   it. No margin is added for boats that run early or late, so a plan can rely on two boats missing
   each other. Under the example's plan, if Local east runs 30 s late, Temple gets 29.0 cm against a
   limit of 25. A margin would make plans dearer.
-- **Should a `--step` of 1 or 2 be refused?** A wake's three waves take turns, a meter each, and a
-  plan that fine can line just the meters that one of them strikes. Three 1 m panels took a pier from
-  33.5 to 30.9 cm, and did nothing once the survey began a meter earlier. It's allowed, and README.md
-  warns of it.
 - **Will sections be drawn square to the canal?** A pier's place, its stop and its berth's width all
   follow their slant. At 45 degrees, the 33.5 cm above becomes 30.5 cm. They could be measured square
   to the wall instead.

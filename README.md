@@ -27,7 +27,7 @@ times. Each service's total follows, and then each pier's waves and the count of
 | `--out PLAN` | Save the plan, to edit or to pass to `simulate --plan`. If `PLAN` is a folder, or its folder doesn't exist, that's said before the search, with no report. If saving fails later, the report is still printed. Both exit with 3. |
 | `--max-wall METERS` | Build at most this much wall. With 0, it only uses slow zones. |
 | `--wall-per-minute METERS` | The wall that's worth building to save a minute on the average trip (1000). |
-| `--step METERS` | Zones and walls begin and end at multiples of this (50). Half the step takes about four times as long. Use 5 or more, since shorter walls can pass here and do nothing in a real canal. |
+| `--step METERS` | Zones and walls begin and end at multiples of this (50). Half the step takes about four times as long. Under 5 is refused, since shorter walls can pass here and do nothing in a real canal. A plan that's written by hand may have walls of any length. |
 
 It exits with 0 if every limit is met, 1 if one isn't or no plan was found, 2 for bad input, and 3 if
 output was lost. For 18 km, 27 piers and 300 trips, `simulate` takes 0.1 s and `plan` two or

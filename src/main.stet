@@ -6,7 +6,7 @@ import system
 import unix { FileInfo }
 import ./piers { end_margin_meters }
 import ./plan { Plan }
-import ./planner { Length, Preferences, propose }
+import ./planner { Length, Preferences, Step, propose }
 import ./report
 import ./simulation { simulate }
 import ./survey { Refusal, Survey }
@@ -26,7 +26,7 @@ data PlanOptions {
   max_wall: Meters?,  // build at most this much absorbing wall
   // the wall that's worth a minute a trip
   wall_per_minute: Length = planner.default_wall_per_minute,
-  step: Length = planner.default_step,  // begin and end zones and walls at multiples of this
+  step: Step = planner.default_step,  // begin and end zones and walls at multiples of this
 }
 
 Command is cli.Cli
