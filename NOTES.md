@@ -1,20 +1,9 @@
 # Notes
 
 ## Open questions
-- **When is "boarding"?** It's taken to be the time that a boat stands at the pier, from the second
-  it arrives to the second it leaves. A slow zone makes the boat late, and its boarding moves with
-  it. No margin is added for boats that run early or late, so a plan can rely on two boats missing
-  each other. Under the example's plan, if Local east runs 30 s late, Temple gets 29.0 cm against a
-  limit of 25. A margin would make plans dearer.
-- **Will sections be drawn square to the canal?** A pier's place, its stop and its berth's width all
-  follow their slant. At 45 degrees, the 33.5 cm above becomes 30.5 cm. They could be measured square
-  to the wall instead.
-- **Is a quicker search worth a dearer plan?** Each round tries every measure again, so the example
-  takes about three minutes at `--step 10`. Skipping those that did badly before took 15 s, but cost
-  the 18 km canal's trips up to 0.9 minutes more, so it isn't done.
-- **What about speeding up and slowing down?** A boat that stops passes through speeds that nobody
-  measured, and those have to be refused. So a boat changes speed at once.
-- **How many meters of wall is a minute worth?** The spec doesn't say, so the operator chooses.
+- **Should a plan leave a margin for late boats?** None is added for boats that run early or late, so
+  a plan can rely on two boats missing each other. Under the example's plan, if Local east runs 30 s
+  late, Temple gets 29.0 cm against a limit of 25. A margin would make plans dearer.
 
 ## Rules that must always hold
 1. Every packet is counted once: as traveling, faded or gone from the canal.
@@ -45,7 +34,7 @@
 - A proposed limit is always a speed in some boat's table, and never below the table of a boat that it
   slows. A plan that's written by hand may use any speed within the tables.
 - A plan's zones can't overlap, nor can its walls, and a wall can't cover an opening. A panel beside
-  an opening ends there, whatever `--step` is.
+  an opening or the canal's end stops there, whatever `--step` is, so it can be shorter than 5 m.
 - When no plan is found, the piers' waves at the search's end are shown, but not its measures, and the
   `--out` file is left as it was. `--out` can't be the survey.
 - An `--out` that ends in a slash counts as a folder. One that can't even be looked up, such as a loop

@@ -25,13 +25,13 @@ times. Each service's total follows, and then each pier's waves and the count of
 | Option of `plan` | |
 |-|-|
 | `--out PLAN` | Save the plan, to edit or to pass to `simulate --plan`. If `PLAN` is a folder, or its folder doesn't exist, that's said before the search, with no report. If saving fails later, the report is still printed. Both exit with 3. |
-| `--max-wall METERS` | Build at most this much wall. With 0, it only uses slow zones. |
-| `--wall-per-minute METERS` | The wall that's worth building to save a minute on the average trip (1000). |
+| `--max-wall METERS` | Build at most this much wall. With 0, it only uses slow zones. Under a tight limit, the search may miss a plan. |
+| `--wall-per-minute METERS` | The wall that's worth building to save a minute on the average trip (1000). That's your choice to make. |
 | `--step METERS` | Zones and walls begin and end at multiples of this (50). Half the step takes about four times as long. Under 5 is refused, since shorter walls can pass here and do nothing in a real canal. A plan that's written by hand may have walls of any length. |
 
 It exits with 0 if every limit is met, 1 if one isn't or no plan was found, 2 for bad input, and 3 if
 output was lost. For 18 km, 27 piers and 300 trips, `simulate` takes 0.1 s and `plan` two or
-three minutes, on four cores.
+three minutes, on four cores. The search takes that long because a quicker one gave dearer plans.
 
 ## The survey
 
@@ -62,6 +62,10 @@ is left. A pier's wave height in each second is that of the mean energy in the w
 over the last `wake_s` seconds. Energies add, so crests that happen to meet can be higher than this.
 Currents, breaking, diffraction and drawdown are left out.
 
+Boarding is the time that a boat stands at the pier, from the second it arrives to the second it
+leaves. A slow zone makes the boat late, and its boarding moves with it. Boats change speed at once, so
+the wakes of speeding up and slowing down are left out.
+
 A pier longer than 20 m is judged in stretches of 20 m. One begins at `from_m`, another every 10 m for
 as long as they fit, and the last ends at `to_m`. The pier's height in each second is the highest of
 its stretches' heights, in every report and every plan.
@@ -70,7 +74,7 @@ A pier can also look calmer than it is in these cases:
 - It's near an end of the survey, where no waves come in. Survey as far past it as the boats run, or
   for a few hundred meters. Both commands warn, on standard error, of each pier with any part less
   than 100 m from an end. That changes neither the report nor the exit code.
-- The sections beside it are slanted. Draw them square to the canal.
+- The sections beside it are slanted, since they're measured as drawn. Draw them square to the canal.
 - A boat runs early or late. Only the exact timetable is simulated.
 
 ## What's proved, and what isn't
@@ -107,9 +111,10 @@ single measured speed everywhere, or no slowing, would do, either with no walls 
 lined within `--max-wall`. Beyond that it's greedy, so it may miss a cheaper plan, or find none where
 one exists.
 
-Only tested: the wave physics, the report and its exit code, that `simulate` runs the plan that it's
-given, and that a run ends without a crash. The heights in every second, the boardings and the count
-of packets are compared with a separate model, on made-up and random canals with bends, changes of
-depth, openings and piers on both banks. That model also judges the plans that are proposed for
-random surveys. It follows the same theory as the program, and neither has been compared with a real
-canal.
+Only tested: the wave physics, the report and its exit code, the warnings, which `--out` is refused,
+that `simulate` runs the plan that it's given, that moving every departure by the same time changes no
+height, verdict or count, and that a run ends without a crash. The heights in every second, the
+boardings and the count of packets are compared with a separate model, on made-up and random canals
+with bends, changes of depth, openings, and long and short piers on both banks. That model also judges
+the plans that are proposed for random surveys. It follows the same theory as the program, and neither
+has been compared with a real canal.
