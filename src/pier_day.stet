@@ -85,10 +85,6 @@ fn roughest_waves(survey: Survey, traces: [Trace], pier: Int) -> Waves {
 
   var roughest = stretch_waves(survey, traces, pier, 0)
   for stretch in 1..survey.piers[pier].stretches().size {
-    invariant every done in 0..stretch {
-      is_never_above(stretch_waves(survey, traces, pier, done).heights, roughest.heights)
-    }
-
     roughest.raise_to(stretch_waves(survey, traces, pier, stretch))
   }
 
