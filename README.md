@@ -31,7 +31,8 @@ times. Each service's total follows, and then each pier's waves and the count of
 
 It exits with 0 if every limit is met, 1 if one isn't or no plan was found, 2 for bad input, and 3 if
 output was lost. For 18 km, 27 piers and 300 trips, `simulate` takes 0.1 s and `plan` two or
-three minutes, on four cores. The search takes that long because a quicker one gave dearer plans.
+three minutes, on four cores, or about four with piers of 60 m. The search takes that long because a
+quicker one gave dearer plans.
 
 ## The survey
 

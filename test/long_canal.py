@@ -1,7 +1,10 @@
 # Prints a made-up survey of the size of Bangkok's Saen Saep line: 18 km of canal with a section every
-# 50 m, 27 piers, and 300 trips in a day.
+# 50 m, 27 piers, and 300 trips in a day. The piers are 20 m long, unless an argument gives a length.
 import json
 import math
+import sys
+
+pier_length = int(sys.argv[1]) if len(sys.argv) > 1 else 20
 
 sections, x, y = [], 0.0, 0.0
 for i in range(361):
@@ -17,7 +20,7 @@ piers = [
         "name": f"Pier {i + 1}",
         "bank": ["left", "right"][i % 2],
         "from_m": 300 + 660 * i,
-        "to_m": 320 + 660 * i,
+        "to_m": 300 + pier_length + 660 * i,
         "limit_cm": [25, 20, 30][i % 3],
     }
     for i in range(27)
