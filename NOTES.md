@@ -1,21 +1,23 @@
 # Notes
 
 ## Open questions
-- **Should a plan leave a margin for late boats?** None is added for boats that run early or late, so
-  a plan can rely on two boats missing each other. Under the example's plan, if Local east runs 30 s
-  late, Temple gets 29.0 cm against a limit of 25. A margin would make plans dearer.
+None.
 
 ## Rules that must always hold
 1. Every packet is counted once: as traveling, faded or gone from the canal.
 2. A reflection never adds energy, and nor does anything else that happens to a packet.
 3. A speed outside a boat's measured table is refused. No wake height is guessed beyond the table.
-4. A proposed plan keeps every stretch of every pier within its limit during boarding, in the
-   timetable as that plan delays it. It counts on no better wall than the survey's, and
-   `simulate --plan` accepts it.
+4. A proposed plan keeps every stretch of every pier within its limit during boarding, on every
+   possible day of the timetable as that plan delays it. It counts on no better wall than the
+   survey's, and `simulate --plan` accepts it.
 5. The minutes shown for a slow zone are the minutes that it really adds to a trip.
 6. Waves stay in the water. They leave only through an open end or an opening in a bank.
 7. Moving every departure by the same number of seconds, across midnight or not, changes no height,
    verdict or count of packets.
+8. No possible day has a higher wave than the report shows, and moving the boats as `--why` lists them
+   gives exactly the "Boarding" height.
+9. Without margins or `--why`, every report and plan is as it was before they were added, and no
+   slower.
 
 ## Other rules
 - Both ends of the canal are open. Every trip runs its whole length, along the middle, and its
@@ -29,6 +31,11 @@
   covers the waves after that.
 - A wave exactly at the limit passes. Heights are rounded up to a millimeter. A pier where no boat
   stops has no boarding, so it always passes.
+- Among boardings whose highest waves are equal after rounding, "At" takes the first service, its
+  first listed departure, its smallest move, late before early, and then the earliest second.
+- `--why` compares waves before they're rounded, both to find the roughest stretch and to find where a
+  boat adds most. Of stretches that are exactly as rough, it takes the one nearest to `from_m`. It
+  lists a boat however little its wake adds, and a pier's name must match exactly.
 - A height between two measured speeds is read off the straight line between them.
 - A slow zone applies in both directions and all day, and doesn't affect a boat that's already slower.
 - A proposed limit is always a speed in some boat's table, and never below the table of a boat that it
