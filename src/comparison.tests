@@ -4,7 +4,7 @@ import random
 import ./census { Census }
 import ./drawn
 import ./full_model { Model }
-import ./samples { small_json }
+import ./samples { heights_of, small_json }
 import ./simulation { simulate }
 import ./survey { Survey }
 import ./written { Strip, Zone }
@@ -20,9 +20,9 @@ fn compare(survey_json: Str, plan: written.Plan) {
     expect day.boardings.map(window => (window.first, window.last)) == model.boardings[pier]
 
     // The simulation rounds up to a millimeter. It also drops fractions of a microjoule.
-    heights = model.heights(pier)
-    for second in 0..max(heights.size, day.heights.size) {
-      (found, expected) = (F64(day.heights.get(second) else 0), heights.get(second) else 0.0)
+    (heights, simulated) = (model.heights(pier), heights_of(day))
+    for second in 0..max(heights.size, simulated.size) {
+      (found, expected) = (F64(simulated.get(second) else 0), heights.get(second) else 0.0)
       expect expected - 0.25 <= found <= expected + 1.01
     }
   }

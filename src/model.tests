@@ -3,6 +3,7 @@
 // the simulation.
 import ./census { Census }
 import ./plan { BankSection, Plan, SlowZone }
+import ./samples { heights_of }
 import ./simulation { simulate }
 import ./survey { Survey }
 
@@ -101,7 +102,7 @@ test "the heights in every second, and the count of packets, match the model's" 
 
   survey = Survey.read(canal_json)
   simulation = simulate(survey, measures)
-  heights = simulation.days[0].heights
+  heights = heights_of(simulation.days[0])
   expect heights.size < 200
   for second in 0..200 {
     density = model.exposure[max(second - 9, 0)..second + 1].sum() / 10.0

@@ -1,7 +1,7 @@
 fn day(boardings: [Window]) -> PierDay {
   heights: List<Int> = [50, 10, 4, 10, 11, 0]
-  densities = heights.map(height => energy_density(Height.units(height)))
-  PierDay { limit: 1, densities, heights, boardings: copy boardings }
+  densities: List<Density> = heights.map(height => energy_density(Height.units(height)))
+  PierDay { limit: 1, waves: Timeline { densities }, boardings: copy boardings }
 }
 
 test "a wave at the limit is allowed, and waves outside boarding don't count" {

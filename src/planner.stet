@@ -8,6 +8,7 @@ import ./simulation { Simulation, simulate, simulate_pier, simulate_pier_in_step
 import ./survey { Survey }
 import ./timetable { micros_per_second }
 import ./units { Meters, Span, Speed }
+import ./waves { millimeters_for }
 
 pub type Length = Int where 1 <= it <= 1_000_000
 
@@ -71,8 +72,7 @@ spec fn is_calm_at_every_stop(survey: Survey, plan: Plan, days: [PierDay]) -> Bo
         every second in departure + arrives / micros_per_second
             ..=departure + leaves / micros_per_second {
           days.get(stop.pier) is some(day)
-            and day.heights.get(second) is some(height)
-            and height <= survey.piers[stop.pier].limit_cm.units
+            and day.height_at(second) <= survey.piers[stop.pier].limit_cm.units
         }
       }
     }
@@ -82,9 +82,10 @@ spec fn is_calm_at_every_stop(survey: Survey, plan: Plan, days: [PierDay]) -> Bo
 spec fn is_calm_at_every_stretch(survey: Survey, simulation: Simulation) -> Bool {
   every i, pier in survey.piers {
     every stretch in 0..pier.stretches().size {
-      every second, height in stretch_waves(survey, simulation.traces, i, stretch).heights {
-        every window in simulation.days[i].boardings {
-          if window.first <= second <= window.last { height <= pier.limit_cm.units }
+      waves = stretch_waves(survey, simulation.traces, i, stretch)
+      every window in simulation.days[i].boardings {
+        every second in window.first..=window.last {
+          millimeters_for(waves.at(second)) <= pier.limit_cm.units
         }
       }
     }

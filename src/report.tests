@@ -1,9 +1,10 @@
 import ./pier_day { Window }
 import ./samples { pier, small }
+import ./timeline { Timeline }
 
 // The waves are 5 cm in the first second, and 30 cm in the next.
 fn day(boardings: [Window]) -> PierDay {
-  PierDay { limit: 10, densities: [3.0, 110.0], heights: [50, 300], boardings: copy boardings }
+  PierDay { limit: 10, waves: Timeline { densities: [3.0, 110.0] }, boardings: copy boardings }
 }
 
 test "only waves during boarding count against a pier, but the highest at any time is shown" {

@@ -1,8 +1,10 @@
 // Small canals for the tests of every module.
 import ./canal { Canal, Section }
+import ./pier_day { PierDay }
 import ./piers { Pier }
 import ./survey { Survey }
 import ./units { Height, Meters, Name }
+import ./waves { millimeters_for }
 import ./written { Boat, Row, Service }
 
 // A section of a canal that's 20 m wide and runs along the x axis.
@@ -62,4 +64,9 @@ pub fn market(from_m: Int, to_m: Int, limit_cm: F64) -> written.Survey {
       },
     ],
   }
+}
+
+// The height in millimeters in each second from midnight, until the last wave has gone.
+pub fn heights_of(day: PierDay) -> List<Int> {
+  List.filled_by(day.waves.end(), second => millimeters_for(day.waves.at(second)))
 }

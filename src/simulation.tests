@@ -4,7 +4,7 @@ import ./census { Census }
 import ./drawn
 import ./pier_day { Peak, Window }
 import ./plan { BankSection, SlowZone }
-import ./samples { small, small_with }
+import ./samples { heights_of, small, small_with }
 
 // A straight canal with a short pier, where a boat with a 20 cm wake passes at each departure.
 fn flume(reflection: Str, departures: Str, speed: Int = 12) -> PierDay {
@@ -38,9 +38,9 @@ test "two boats together make twice the energy, and two that are far apart don't
 
 test "concrete walls keep a pier rocking after the boat has gone" {
   // The boat passes the pier after 91 s.
-  expect flume("0", `"00:00"`).heights.size < 125
-  concrete = flume("0.8", `"00:00"`)
-  expect concrete.heights[150] > 100 and concrete.heights[..90].all(height => height == 0)
+  expect heights_of(flume("0", `"00:00"`)).size < 125
+  concrete = heights_of(flume("0.8", `"00:00"`))
+  expect concrete[150] > 100 and concrete[..90].all(height => height == 0)
 }
 
 test "a slow zone and an absorbing wall each calm a pier" {
@@ -54,7 +54,8 @@ test "a slow zone and an absorbing wall each calm a pier" {
   lined = Plan { absorbing_walls: [BankSection { bank: :left, from_m: 0, to_m: 100 }] }
   after = simulate(survey, lined).days[0]
   expect after.highest() < before.days[0].highest()
-  for second, height in after.heights { expect height <= before.days[0].heights[second] }
+  unlined = heights_of(before.days[0])
+  for second, height in heights_of(after) { expect height <= unlined[second] }
 }
 
 test "boarding is at each departure plus the time to the pier, with the plan's delays" {
@@ -76,7 +77,7 @@ test "a boarding after midnight is judged like any other" {
   by_day = simulate(small_with(`["07:01:10"]`, `["12:00"]`), Plan {}).days[1]
   by_night = simulate(small_with(`["07:01:10"]`, `["23:59:59"]`), Plan {}).days[1]
   expect by_night.boardings.last() == Window { first: 24 * 3600 + 14, last: 24 * 3600 + 34 }
-  expect by_night.heights[24 * 3600 - 1..] == by_day.heights[12 * 3600..]
+  expect heights_of(by_night)[24 * 3600 - 1..] == heights_of(by_day)[12 * 3600..]
 }
 
 test "moving every departure by the same time changes no height, verdict or count" (seed: u64) {
@@ -90,7 +91,7 @@ test "moving every departure by the same time changes no height, verdict or coun
   (before, after) = (simulate(early, plan), simulate(late, plan))
   for pier, day in before.days {
     moved = after.days[pier]
-    expect moved.heights == List.filled(shift, 0) + day.heights
+    expect heights_of(moved) == List.filled(shift, 0) + heights_of(day)
     expect moved.meets_limit() == day.meets_limit()
     expect moved.boarding_peak()
       == day.boarding_peak().map(peak => Peak { ..peak, second: peak.second + shift })

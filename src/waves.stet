@@ -11,6 +11,9 @@ const crest_speeds = [0.9, 0.8165, 0.7]
 // In microjoules. Whole numbers keep rounding from ever adding to it.
 pub type Energy = Int where 0 <= it <= 1_000_000_000_000_000
 
+// The energy of waves, in joules a square meter of water.
+pub type Density = F64 where it >= 0.0
+
 // A wave keeps its frequency, in radians a second. Its crests move at the phase speed and its
 // energy at the group speed, and both depend on the depth.
 pub data Wave { frequency: F64, phase_speed: F64, group_speed: F64 }
