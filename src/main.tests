@@ -148,6 +148,18 @@ test "a departure is refused from 48:00" with scenarios {
   })
 }
 
+test "a margin over 1,800 s is refused" with scenarios {
+  var survey = market(290, 310, 55.0)
+  survey.services[0].late_s = 1801
+  with_tool(() => {
+    write_file("late.json", json.encode(survey))
+    expect run_command("simulate late.json") == CommandResult {
+      exit_code: 2,
+      stderr: `wakes: late.json: "services[0].late_s": must be 0 to 1800` + "\n",
+    }
+  })
+}
+
 test "a pier at an end of the survey gets a warning, and the usual report" with scenarios {
   with_tool(() => {
     write_file("terminal.json", json.encode(market(0, 20, 30.0)))

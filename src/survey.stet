@@ -5,7 +5,7 @@ import ./canal { Bank, Canal, Section }
 import ./clock_time { ClockTime }
 import ./piers { Berths, Pier }
 import ./plan { BankSection, Plan, zones_fit }
-import ./timetable { BoardingSeconds, Direction, Service, Stop }
+import ./timetable { BoardingSeconds, Direction, MarginSeconds, Moves, Service, Stop }
 import ./units { Name, Span, Speed }
 import ./wake_table { WakeTable, is_measured }
 
@@ -24,6 +24,8 @@ data ServiceEntry {
   stops: List<Name>,
   boarding_s: BoardingSeconds,
   departures: Departures,
+  early_s: MarginSeconds = 0,
+  late_s: MarginSeconds = 0,
 }
 
 data SurveyFile {
@@ -114,11 +116,13 @@ fn SurveyFile.checked(take self) -> Survey {
   }
 }
 
-// The service has its own boat's table, and each of the entry's stops and departures.
+// The service has its own boat's table, and the entry's margins, stops and departures.
 spec fn SurveyFile.describes(self, entry: ServiceEntry, service: Service) -> Bool {
   service.direction == entry.direction
     and service.speed == entry.speed_kmh
     and service.boarding_seconds == entry.boarding_s
+    and service.moves.earliest == -entry.early_s
+    and service.moves.latest == entry.late_s
     and (any boat in @boats { boat.name == entry.boat and boat.wakes == service.wakes })
     and service.departures.size == entry.departures.size
     and (every i, departure in entry.departures {
@@ -154,6 +158,7 @@ fn SurveyFile.service(self, entry: ServiceEntry) -> Service {
     stops,
     boarding_seconds: entry.boarding_s,
     departures: entry.departures.map(departure => departure.seconds_since_midnight()),
+    moves: Moves { earliest: -entry.early_s, latest: entry.late_s },
   }
 
   _ = service.height_at(service.speed) catch e { fail refusal(e.message()) }

@@ -48,6 +48,19 @@ test "a value out of range, or a misspelled field, is refused with its place" {
   expect complaint(`["07:01:10"]`, each("[]", `["48:00"]`, `["07:01:10.5"]`)).contains("departures")
 }
 
+test "a service's margins are 0 unless they're given" {
+  survey = small_with(`"boarding_s": 20`, `"boarding_s": 20, "early_s": 7, "late_s": 1800`)
+  expect survey.services.map(service => service.moves)
+    == [Moves { earliest: 0, latest: 0 }, Moves { earliest: -7, latest: 1800 }]
+}
+
+test "a margin that isn't 0 to 1,800 whole seconds is refused by name" {
+  field = each("early_s", "late_s")
+  value = each("-1", "1801", "0.5", `"30"`, "null", "true", "1e30")
+  expect complaint(`"boarding_s": 20`, "\"boarding_s\": 20, \"{field}\": {value}")
+    .starts_with("\"services[1].{field}\": ")
+}
+
 test "a plan's zones must be apart, inside the canal and at measured speeds" {
   zone = `{"from_m": 10, "to_m": 50, "speed_kmh": 8}`
   next = zone.replace("50", "301").replace("10", "50")

@@ -15,6 +15,13 @@ pub Direction is Json
 
 pub type BoardingSeconds = Int where 1 <= it <= 3600
 
+pub type MarginSeconds = Int where 0 <= it <= 1800
+
+// The whole seconds by which a departure may be moved, ends included. An early move is negative.
+pub data Moves { earliest: Int, latest: Int } where earliest <= latest
+
+pub const on_time = Moves { earliest: 0, latest: 0 }
+
 pub data Stop { pier: Int, at: Meters }
 
 // Trips that differ only in when they leave. Departures are in seconds since midnight.
@@ -26,6 +33,7 @@ pub data Service {
   stops: List<Stop>,
   boarding_seconds: BoardingSeconds,
   departures: List<Int>,
+  moves: Moves = on_time,
 }
 
 // A part of a trip at one speed. `starts` is when the boat enters it.

@@ -25,6 +25,8 @@ pub data Service is Json {
   stops: List<Text>,
   boarding_s: Int,
   departures: List<Text>,
+  early_s: Int = 0,
+  late_s: Int = 0,
 }
 
 pub data Survey is Json {
