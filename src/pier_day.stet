@@ -1,16 +1,21 @@
-// The waves at one pier through the whole timetable, and whether they let people board.
-import ./piers { Exposure }
+// The waves at one pier on every possible day, and whether they let people board.
 import ./survey { Survey }
 import ./timeline { Timeline }
+import ./timetable { on_time }
 import ./trace { Trace }
+import ./traffic { Traffic, Window, sailings_of }
 import ./units { Height }
-import ./waves { Density, energy_density, millimeters_for }
+import ./waves { energy_density, millimeters_for }
 
-// The first and last second of one boarding, counted from midnight.
-pub data Window { first: Int, last: Int }
+// In each second, the waves are the highest at any stretch of the pier, on any possible day.
+pub data PierDay {
+  limit: Height,
+  boardings: List<Window>,
+  any_time: Timeline,
 
-// In each second, the waves are those of the stretch of the pier that's roughest just then.
-pub data PierDay { limit: Height, waves: Timeline, boardings: List<Window> }
+  // This only counts the days on which a boat is boarding in that second.
+  while_boarding: Timeline,
+}
 
 pub data Peak { millimeters: Int, second: Int }
 
@@ -19,7 +24,7 @@ pub fn PierDay.new(survey: Survey, traces: [Trace], pier: Int) -> PierDay {
   claim result.limit == survey.piers[pier].limit_cm
 
   // It never looks calmer than any of its stretches.
-  claim covers_stretches(survey, traces, pier, result.waves)
+  claim covers_stretches(survey, traces, pier, result.any_time)
 
   // No stop of any departure is left out, at any hour.
   claim every i, service in survey.services {
@@ -46,79 +51,54 @@ pub fn PierDay.new(survey: Survey, traces: [Trace], pier: Int) -> PierDay {
   }
 
   var boardings = List<Window>()
-  for i, service in survey.services {
-    stops = traces[i].trip.boardings.filter(boarding => boarding.pier == pier)
-    for departure in service.departures {
-      for stop in stops {
-        boardings.push(Window { first: departure + stop.first, last: departure + stop.last })
-      }
+  for i, sailing in sailings_of(survey.services) {
+    for stop in traces[sailing.service].trip.boardings {
+      if stop.pier != pier { continue }
+      (first, last) = (sailing.departure + stop.first, sailing.departure + stop.last)
+      boardings.push(Window { sailing: i, first, last, moves: sailing.moves })
     }
   }
 
-  waves = roughest_waves(survey, traces, pier)
-  PierDay { limit: survey.piers[pier].limit_cm, waves, boardings }
+  var any_time = Timeline {}, while_boarding = Timeline {}
+  for stretch in 0..survey.piers[pier].stretches().size {
+    traffic = Traffic(survey, traces, pier, stretch)
+    waves = traffic.any_time()
+    any_time.raise_to(waves)
+    for window in boardings {
+      // A boat without margins boards in the same seconds on every day, which saves adding up
+      // again.
+      while_boarding.raise_to(
+        if window.moves == on_time {
+          waves.part(window.first, window.last)
+        } else {
+          traffic.while_boarding(window)
+        }
+      )
+    }
+  }
+
+  PierDay { limit: survey.piers[pier].limit_cm, boardings, any_time, while_boarding }
 }
 
 pub spec fn covers_stretches(survey: Survey, traces: [Trace], pier: Int, waves: Timeline) -> Bool {
   every stretch in 0..survey.piers[pier].stretches().size {
     every second: Int {
-      stretch_waves(survey, traces, pier, stretch).at(second) <= waves.at(second)
+      Traffic(survey, traces, pier, stretch).any_time().at(second) <= waves.at(second)
     }
   }
-}
-
-// In each second, the highest of the waves at a pier's stretches.
-fn roughest_waves(survey: Survey, traces: [Trace], pier: Int) -> Timeline {
-  claim covers_stretches(survey, traces, pier, result)
-
-  var roughest = stretch_waves(survey, traces, pier, 0)
-  for stretch in 1..survey.piers[pier].stretches().size {
-    roughest.raise_to(stretch_waves(survey, traces, pier, stretch))
-  }
-
-  roughest
-}
-
-// The waves that all of the timetable's boats make together at one stretch of a pier.
-pub fn stretch_waves(survey: Survey, traces: [Trace], pier: Int, stretch: Int) -> Timeline {
-  var total = Timeline {}
-  for i, service in survey.services {
-    wake = spread(traces[i].exposures[pier][stretch], survey.wake_seconds)
-    for departure in service.departures {
-      total.cover(departure + wake.start, departure + wake.end())
-      total.add(wake, departure)
-    }
-  }
-
-  total
 }
 
 pub spec fn has_window(windows: [Window], first: Int, last: Int) -> Bool {
   any window in windows { window.first == first and window.last == last }
 }
 
-// A packet marks the front of a train of waves, so its energy is spread over the seconds that
-// follow.
-fn spread(exposure: Exposure, wake_seconds: Int) -> Timeline {
-  start = exposure.keys().min() else return Timeline {}
-  var densities = List<Density>()
-  for second, density in exposure {
-    densities.grow_to(second - start + wake_seconds, 0.0)
-    for later in 0..wake_seconds {
-      densities[second - start + later] += density / F64(wake_seconds)
-    }
-  }
-
-  Timeline { start, densities }
-}
-
-// In millimeters, rounded up.
-pub fn PierDay.height_at(self, second: Int) -> Int { millimeters_for(@waves.at(second)) }
+// The highest wave during boarding in one second, in millimeters.
+pub fn PierDay.height_at(self, second: Int) -> Int { millimeters_for(@while_boarding.at(second)) }
 
 // No wave is over the limit in any second of any boarding.
 pub spec fn is_safe(day: PierDay) -> Bool {
   every window in day.boardings {
-    every second in window.first..=window.last { day.height_at(second) <= day.limit.units }
+    every second in window.earliest()..=window.latest() { day.height_at(second) <= day.limit.units }
   }
 }
 
@@ -132,19 +112,19 @@ pub fn PierDay.meets_limit(self) -> Bool {
 // The highest wave during any boarding, or none if no boat stops here.
 pub fn PierDay.boarding_peak(self) -> Peak? {
   claim every window in @boardings {
-    every second in window.first..=window.last {
+    every second in window.earliest()..=window.latest() {
       result is some(peak) and @height_at(second) <= peak.millimeters
     }
   }
 
   claim if result is some(peak) {
     @height_at(peak.second) == peak.millimeters
-      and any window in @boardings { window.first <= peak.second <= window.last }
+      and any window in @boardings { window.earliest() <= peak.second <= window.latest() }
   }
 
   var highest: Peak? = none
   for window in @boardings {
-    for second in window.first..=window.last {
+    for second in window.earliest()..=window.latest() {
       millimeters = @height_at(second)
       if highest is some(peak) and peak.millimeters >= millimeters { continue }
       highest = Peak { millimeters, second }
@@ -155,16 +135,18 @@ pub fn PierDay.boarding_peak(self) -> Peak? {
 }
 
 // The highest wave at any time, in millimeters.
-pub fn PierDay.highest(self) -> Int { millimeters_for(@waves.highest()) }
+pub fn PierDay.highest(self) -> Int { millimeters_for(@any_time.highest()) }
 
 // How far the pier is from meeting its limit. It's the energy above the limit, added up over every
-// second of boarding, so it falls with a change that helps only some boats. It isn't rounded, since
-// a few meters of wall may calm a pier by less than a millimeter.
+// second in which each boat may be boarding, so it falls with a change that helps only some boats.
+// It isn't rounded, since a few meters of wall may calm a pier by less than a millimeter.
 pub fn PierDay.excess(self) -> F64 {
   limit = energy_density(@limit)
   var total = 0.0
   for window in @boardings {
-    for second in window.first..=window.last { total += max(@waves.at(second) - limit, 0.0) }
+    for second in window.earliest()..=window.latest() {
+      total += max(@while_boarding.at(second) - limit, 0.0)
+    }
   }
 
   total

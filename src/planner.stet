@@ -2,11 +2,12 @@
 // cheaper plan, but it doesn't have to be trusted: a whole simulation has the last word.
 import parallel
 import ./layout { Change, Layout, usable_limits }
-import ./pier_day { PierDay, is_safe, stretch_waves }
+import ./pier_day { PierDay, is_safe }
 import ./plan { Plan }
 import ./simulation { Simulation, simulate, simulate_pier, simulate_pier_in_step }
 import ./survey { Survey }
 import ./timetable { micros_per_second }
+import ./traffic { Traffic }
 import ./units { Meters, Span, Speed }
 import ./waves { millimeters_for }
 
@@ -82,10 +83,10 @@ spec fn is_calm_at_every_stop(survey: Survey, plan: Plan, days: [PierDay]) -> Bo
 spec fn is_calm_at_every_stretch(survey: Survey, simulation: Simulation) -> Bool {
   every i, pier in survey.piers {
     every stretch in 0..pier.stretches().size {
-      waves = stretch_waves(survey, simulation.traces, i, stretch)
+      traffic = Traffic(survey, simulation.traces, i, stretch)
       every window in simulation.days[i].boardings {
-        every second in window.first..=window.last {
-          millimeters_for(waves.at(second)) <= pier.limit_cm.units
+        every second in window.earliest()..=window.latest() {
+          millimeters_for(traffic.while_boarding(window).at(second)) <= pier.limit_cm.units
         }
       }
     }

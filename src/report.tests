@@ -1,19 +1,17 @@
-import ./pier_day { Window }
+import ./every_day { Line, Scene }
 import ./samples { pier, small }
-import ./timeline { Timeline }
 
 // The waves are 5 cm in the first second, and 30 cm in the next.
-fn day(boardings: [Window]) -> PierDay {
-  PierDay { limit: 10, waves: Timeline { densities: [3.0, 110.0] }, boardings: copy boardings }
+fn day(stop: (Int, Int)?) -> PierDay {
+  (survey, traces) =
+    Scene { lines: [Line { departures: [0], stop, wakes: [[3.0, 110.0]] }] }.staged()
+  PierDay { ..PierDay(survey, traces, 0), limit: 10 }
 }
 
 test "only waves during boarding count against a pier, but the highest at any time is shown" {
   var survey = small()
   survey.piers.push(pier("Closed", 150))
-  simulation = Simulation {
-    traces: [],
-    days: [day([Window { first: 0, last: 0 }]), day([Window { first: 0, last: 1 }]), day([])],
-  }
+  simulation = Simulation { traces: [], days: [day((0, 0)), day((0, 1)), day(none)] }
 
   expect piers_table(survey, simulation) == """
     Highest waves

@@ -68,5 +68,5 @@ pub fn market(from_m: Int, to_m: Int, limit_cm: F64) -> written.Survey {
 
 // The height in millimeters in each second from midnight, until the last wave has gone.
 pub fn heights_of(day: PierDay) -> List<Int> {
-  List.filled_by(day.waves.end(), second => millimeters_for(day.waves.at(second)))
+  List.filled_by(day.any_time.end(), second => millimeters_for(day.any_time.at(second)))
 }

@@ -18,7 +18,7 @@ pub fn simulate(survey: Survey, plan: Plan) -> Simulation {
   claim every i, day in result.days { day.limit == survey.piers[i].limit_cm }
 
   // No pier looks calmer than any of its stretches.
-  claim every i, day in result.days { covers_stretches(survey, result.traces, i, day.waves) }
+  claim every i, day in result.days { covers_stretches(survey, result.traces, i, day.any_time) }
 
   // Each service runs its own trip under this plan, and leaves on time.
   claim result.traces.size == survey.services.size

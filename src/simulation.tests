@@ -2,9 +2,10 @@ import json
 import random
 import ./census { Census }
 import ./drawn
-import ./pier_day { Peak, Window }
+import ./pier_day { Peak }
 import ./plan { BankSection, SlowZone }
 import ./samples { heights_of, small, small_with }
+import ./traffic { Window }
 
 // A straight canal with a short pier, where a boat with a 20 cm wake passes at each departure.
 fn flume(reflection: Str, departures: Str, speed: Int = 12) -> PierDay {
@@ -76,7 +77,8 @@ test "boats that are kept in step board as far apart as they did without the zon
 test "a boarding after midnight is judged like any other" {
   by_day = simulate(small_with(`["07:01:10"]`, `["12:00"]`), Plan {}).days[1]
   by_night = simulate(small_with(`["07:01:10"]`, `["23:59:59"]`), Plan {}).days[1]
-  expect by_night.boardings.last() == Window { first: 24 * 3600 + 14, last: 24 * 3600 + 34 }
+  expect by_night.boardings.last()
+    == Window { sailing: 2, first: 24 * 3600 + 14, last: 24 * 3600 + 34 }
   expect heights_of(by_night)[24 * 3600 - 1..] == heights_of(by_day)[12 * 3600..]
 }
 

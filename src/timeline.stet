@@ -1,4 +1,5 @@
 // The waves in one piece of water, second by second.
+import ./timetable { Moves }
 import ./waves { Density }
 
 // It has a density for each second from `start`, and the water is calm at all other times.
@@ -47,4 +48,19 @@ pub fn Timeline.raise_to(edit self, other: Timeline) {
   for i, density in other.densities {
     @densities[offset + i] = max(@densities[offset + i], density)
   }
+}
+
+// In each second, the highest that these waves can be when they're moved by any of the moves.
+pub fn Timeline.widened(self, moves: Moves) -> Timeline {
+  var widest = Timeline { ..self, start: @start + moves.earliest }
+
+  // Each round about doubles the moves that it covers, which are those up to `latest`.
+  var latest = moves.earliest
+  while latest < moves.latest {
+    step = min(latest - moves.earliest + 1, moves.latest - latest)
+    widest.raise_to(Timeline { start: widest.start + step, densities: copy widest.densities })
+    latest += step
+  }
+
+  widest
 }

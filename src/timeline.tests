@@ -20,3 +20,13 @@ test "a timeline is raised to another that begins before it or ends after it" {
   highest.raise_to(Timeline { start: 9, densities: [5.0] })
   expect highest == Timeline { start: 3, densities: [4.0, 0.0, 2.0, 3.0, 2.0, 0.0, 5.0] }
 }
+
+test "a widened timeline has the highest wave of any move" {
+  moves = Moves { earliest: each(-9..=2), latest: each(2..=7) }
+  widest = swell.widened(moves)
+  for second in -10..20 {
+    var highest = 0.0
+    for move in moves.earliest..=moves.latest { highest = max(highest, swell.at(second - move)) }
+    expect widest.at(second) == highest
+  }
+}
