@@ -56,11 +56,9 @@ pub fn effects(survey: Survey, plan: Plan, planned: Simulation) -> List<Effect> 
 fn greatest_relief(planned: Simulation, without: Simulation) -> Relief? {
   var reliefs = List<Relief>()
   for pier, day in planned.days {
-    low = day.boarding_peak() else continue
-    high = without.days[pier].boarding_peak() else panic("a plan doesn't change where boats stop")
-    if high.millimeters > low.millimeters {
-      reliefs.push(Relief { pier, planned: low.millimeters, without: high.millimeters })
-    }
+    low = day.boarding_height() else continue
+    high = without.days[pier].boarding_height() else panic("a plan doesn't change where boats stop")
+    if high > low { reliefs.push(Relief { pier, planned: low, without: high }) }
   }
 
   reliefs.max_by(relief => relief.size())

@@ -6,6 +6,7 @@ import ./samples { small }
 import ./survey { Survey }
 import ./timetable { Boarding, Moves, Service, Trip }
 import ./trace { Trace }
+import ./waves { millimeters_for }
 
 // `stop` is the first and last second at the pier. `wakes` has a list of densities for each
 // stretch. Both count from the departure.
@@ -117,4 +118,25 @@ pub fn Scene.highest(self, second: Int) -> (F64, F64) {
   }
 
   (any_time, boarding)
+}
+
+pub data Peak { height: Int, boat: Int, move: Int, second: Int }
+
+// The highest wave that any boat boards in, on any day.
+pub fn Scene.peak(self) -> Peak? {
+  boats = @boats()
+  var all = List<Peak>()
+  for day in @days() {
+    for i, boat in boats {
+      (first, last) = boat.line.stop else continue
+      for second in boat.departure + day[i] + first..=boat.departure + day[i] + last {
+        for stretch in 0..@stretches() {
+          height = millimeters_for(density(boats, day, stretch, second))
+          all.push(Peak { height, boat: i, move: day[i], second })
+        }
+      }
+    }
+  }
+
+  all.min_by(peak => (-peak.height, peak.boat, peak.move.abs(), -peak.move, peak.second))
 }

@@ -5,7 +5,7 @@ import ./timetable { on_time }
 import ./trace { Trace }
 import ./traffic { Traffic, Window, sailings_of }
 import ./units { Height }
-import ./waves { energy_density, millimeters_for }
+import ./waves { Density, energy_density, millimeters_for }
 
 // In each second, the waves are the highest at any stretch of the pier, on any possible day.
 pub data PierDay {
@@ -16,8 +16,6 @@ pub data PierDay {
   // This only counts the days on which a boat is boarding in that second.
   while_boarding: Timeline,
 }
-
-pub data Peak { millimeters: Int, second: Int }
 
 // `traces` has one trace for each of the survey's services.
 pub fn PierDay.new(survey: Survey, traces: [Trace], pier: Int) -> PierDay {
@@ -105,33 +103,34 @@ pub spec fn is_safe(day: PierDay) -> Bool {
 pub fn PierDay.meets_limit(self) -> Bool {
   claim result == is_safe(self)
 
-  peak = @boarding_peak() else return true
-  peak.millimeters <= @limit.units
+  height = @boarding_height() else return true
+  height <= @limit.units
 }
 
-// The highest wave during any boarding, or none if no boat stops here.
-pub fn PierDay.boarding_peak(self) -> Peak? {
+// The highest wave during any boarding, in millimeters, or none if no boat stops here.
+pub fn PierDay.boarding_height(self) -> Int? {
   claim every window in @boardings {
     every second in window.earliest()..=window.latest() {
-      result is some(peak) and @height_at(second) <= peak.millimeters
+      result is some(height) and @height_at(second) <= height
     }
   }
 
-  claim if result is some(peak) {
-    @height_at(peak.second) == peak.millimeters
-      and any window in @boardings { window.earliest() <= peak.second <= window.latest() }
+  claim if result is some(height) {
+    any window in @boardings {
+      any second in window.earliest()..=window.latest() { @height_at(second) == height }
+    }
   }
 
-  var highest: Peak? = none
+  var highest: Density? = none
   for window in @boardings {
     for second in window.earliest()..=window.latest() {
-      millimeters = @height_at(second)
-      if highest is some(peak) and peak.millimeters >= millimeters { continue }
-      highest = Peak { millimeters, second }
+      density = @while_boarding.at(second)
+      if highest is some(peak) and peak >= density { continue }
+      highest = density
     }
   }
 
-  highest
+  millimeters_for(try highest)
 }
 
 // The highest wave at any time, in millimeters.

@@ -13,14 +13,14 @@ fn day(boardings: [(Int, Int)]) -> PierDay {
 
 test "a wave at the limit is allowed, and waves outside boarding don't count" {
   expect day([(1, 3)]).meets_limit()
-  expect day([]).meets_limit() and day([]).boarding_peak() is none
+  expect day([]).meets_limit() and day([]).boarding_height() is none
   expect day([]).highest() == 50
 }
 
 test "the first and last seconds of every boarding count" {
   expect not day([(0, 3)]).meets_limit()
   late = day([(5, 5), (2, 4)])
-  expect not late.meets_limit() and late.boarding_peak() == Peak { millimeters: 11, second: 4 }
+  expect not late.meets_limit() and late.boarding_height() == 11
 }
 
 expect day([(1, 3)]).excess() == 0.0

@@ -133,8 +133,7 @@ test "a plan is found whenever one limit or none would do, with every wall or no
   known = if rng.below(3) == 0 { plain.plan() } else { plain.fully_lined().plan() }
 
   for pier, day in simulate(survey, known).days {
-    peak = day.boarding_peak() else continue
-    survey.piers[pier].limit_cm = Height.units(peak.millimeters)
+    survey.piers[pier].limit_cm = Height.units(day.boarding_height() else continue)
   }
 
   plan = propose(survey, Preferences { step: 5 + rng.below(49), max_wall: known.wall_length() })

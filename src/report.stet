@@ -2,6 +2,7 @@
 import unicode
 import ./census { Census, closing_time }
 import ./effects { Effect, effects }
+import ./peak { boarding_peak }
 import ./pier_day { PierDay }
 import ./plan { Plan }
 import ./simulation { Simulation, simulate }
@@ -67,7 +68,7 @@ fn trips_table(survey: Survey, plan: Plan, simulation: Simulation) -> Text {
 fn piers_table(survey: Survey, simulation: Simulation) -> Text {
   var rows: List<List<Text>> = [["Pier", "Limit", "Boarding", "At", "Any time", "Verdict"]]
   for i, day in simulation.days {
-    peak = day.boarding_peak()
+    peak = boarding_peak(survey, simulation.traces, i, day)
     rows.push([
       survey.piers[i].name,
       centimeters(day.limit.units),

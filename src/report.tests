@@ -1,17 +1,25 @@
-import ./every_day { Line, Scene }
+import ./piers { Exposure }
 import ./samples { pier, small }
-
-// The waves are 5 cm in the first second, and 30 cm in the next.
-fn day(stop: (Int, Int)?) -> PierDay {
-  (survey, traces) =
-    Scene { lines: [Line { departures: [0], stop, wakes: [[3.0, 110.0]] }] }.staged()
-  PierDay { ..PierDay(survey, traces, 0), limit: 10 }
-}
+import ./timetable { Boarding, Trip }
+import ./trace { Trace }
 
 test "only waves during boarding count against a pier, but the highest at any time is shown" {
   var survey = small()
   survey.piers.push(pier("Closed", 150))
-  simulation = Simulation { traces: [], days: [day((0, 0)), day((0, 1)), day(none)] }
+  for edit listed in survey.piers { listed.limit_cm = 10 }
+  survey.services.truncate(1)
+  survey.services[0].departures = [0]
+  survey.wake_seconds = 1
+
+  // At each pier, the waves are 5 cm in the first second, and 30 cm in the next.
+  exposures = survey.piers.map(_ => List.filled(1, Exposure.of_pairs([(0, 3.0), (1, 110.0)])))
+  boardings: List<Boarding> = [
+    Boarding { pier: 0, first: 0, last: 0 },
+    Boarding { pier: 1, first: 0, last: 1 },
+  ]
+  trip = Trip { legs: [], boardings, duration: 0 }
+  traces: List<Trace> = [Trace { trip, released: 0, endings: [], exposures, sources: [] }]
+  simulation = Simulation { traces, days: List.filled_by(3, i => PierDay(survey, traces, i)) }
 
   expect piers_table(survey, simulation) == """
     Highest waves

@@ -2,7 +2,7 @@ import json
 import random
 import ./census { Census }
 import ./drawn
-import ./pier_day { Peak }
+import ./peak { boarding_peak }
 import ./plan { BankSection, SlowZone }
 import ./samples { heights_of, small, small_with }
 import ./traffic { Window }
@@ -95,8 +95,10 @@ test "moving every departure by the same time changes no height, verdict or coun
     moved = after.days[pier]
     expect heights_of(moved) == List.filled(shift, 0) + heights_of(day)
     expect moved.meets_limit() == day.meets_limit()
-    expect moved.boarding_peak()
-      == day.boarding_peak().map(peak => Peak { ..peak, second: peak.second + shift })
+    expect boarding_peak(late, after.traces, pier, moved)
+        .map(peak => (peak.millimeters, peak.second - shift, peak.move))
+      == boarding_peak(early, before.traces, pier, day)
+        .map(peak => (peak.millimeters, peak.second, peak.move))
   }
 
   expect Census(late.services, after.traces) == Census(early.services, before.traces)

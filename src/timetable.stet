@@ -22,6 +22,8 @@ pub data Moves { earliest: Int, latest: Int } where earliest <= latest
 
 pub const on_time = Moves { earliest: 0, latest: 0 }
 
+pub fn Moves.only(move: Int) -> Moves { Moves { earliest: move, latest: move } }
+
 pub data Stop { pier: Int, at: Meters }
 
 // Trips that differ only in when they leave. Departures are in seconds since midnight.

@@ -1,0 +1,60 @@
+// The boat that's boarding when a pier has its highest wave, and the day on which it does.
+import ./pier_day { PierDay }
+import ./survey { Survey }
+import ./timeline { Timeline }
+import ./timetable { Moves }
+import ./trace { Trace }
+import ./traffic { Traffic, Window }
+import ./waves { millimeters_for }
+
+// `move` is the seconds by which the boat of this window runs late.
+pub data Peak { millimeters: Int, second: Int, window: Window, move: Int }
+
+// It's none if no boat stops at the pier. Among equal heights, it takes the first sailing, its
+// smallest move, late before early, and then the earliest second.
+pub fn boarding_peak(survey: Survey, traces: [Trace], pier: Int, day: PierDay) -> Peak? {
+  millimeters = try day.boarding_height()
+  stretches = traffic_at(survey, traces, pier)
+
+  // The day's own waves rule out most boats quickly, but may be those that another boat boards in.
+  window = day.boardings.first_where(window => {
+    reaches(day.while_boarding.part(window.earliest(), window.latest()), millimeters)
+      and reaches(roughest(stretches, window), millimeters)
+  }) else panic("some boat is boarding when the highest wave comes")
+
+  move = smallest_move(window.moves, moves => {
+    reaches(roughest(stretches, Window { ..window, moves }), millimeters)
+  })
+
+  waves = roughest(stretches, Window { ..window, moves: Moves.only(move) })
+  offset = waves.densities.find_where(density => millimeters_for(density) == millimeters)
+    else panic("this move has the highest wave")
+  Peak { millimeters, second: waves.start + offset, window, move }
+}
+
+// For each of a pier's stretches.
+fn traffic_at(survey: Survey, traces: [Trace], pier: Int) -> List<Traffic> {
+  List.filled_by(survey.piers[pier].stretches().size, i => Traffic(survey, traces, pier, i))
+}
+
+// In each second, the highest waves that one boat may board in, at any of the stretches.
+fn roughest(stretches: [Traffic], window: Window) -> Timeline {
+  var waves = Timeline { start: window.earliest() }
+  for traffic in stretches { waves.raise_to(traffic.while_boarding(window)) }
+  waves
+}
+
+fn reaches(waves: Timeline, millimeters: Int) -> Bool {
+  millimeters_for(waves.highest()) == millimeters
+}
+
+// The smallest of the allowed moves that will do, late before early. `will_do` says whether any of
+// some moves will, so it takes a binary search, and not a try of each one.
+fn smallest_move(allowed: Moves, will_do: fn(Moves) -> Bool) -> Int {
+  sizes = List.filled_by(max(-allowed.earliest, allowed.latest), size => size)
+  least = sizes.partition_point(size => {
+    not will_do(Moves { earliest: max(allowed.earliest, -size), latest: min(allowed.latest, size) })
+  })
+
+  if least <= allowed.latest and will_do(Moves.only(least)) { least } else { -least }
+}
