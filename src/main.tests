@@ -4,7 +4,7 @@ import random
 import server/scenarios { CommandResult, check_all_or_nothing, read_file, run_command, write_file }
 import ./drawn
 import ./full_model { Model }
-import ./samples { market, small_json }
+import ./samples { crossing, market, small_json }
 import ./written { Service, Strip, Zone }
 
 fn with_tool(scene: fn()) {
@@ -144,6 +144,79 @@ test "a departure is refused from 48:00" with scenarios {
       exit_code: 2,
       stderr: `wakes: late.json: "services[0].departures[1]": must be a time of day, such as 09:30`
         + "\n",
+    }
+  })
+}
+
+test "a boat's own wake moves with it, however wide its margins are" with scenarios {
+  var survey = market(290, 310, 45.0)
+  survey.services[0] = Service { ..survey.services[0], boarding_s: 2, early_s: 1800, late_s: 1800 }
+  with_tool(() => {
+    write_file("boats.json", json.encode(survey))
+    expect run_command("simulate boats.json") == CommandResult {
+      stdout: """
+        Highest waves, with boats early or late
+        Pier      Limit  On time  Boarding        At  Any time  Verdict
+        Market  45.0 cm  27.9 cm   27.9 cm  12:00:56   49.3 cm  ok
+
+        1,200 packets were released. When the last boat left, at 12:01:50,
+        1,200 were traveling, 0 had faded and 0 were gone from the canal.
+
+        Every pier meets its limit during boarding.
+
+        """,
+    }
+  })
+}
+
+test "plan slows boats that only meet when one is late" with scenarios {
+  var survey = crossing(290, 310, 55.0, "12:02")
+  survey.boats[0].wakes.remove(0)
+  survey.services[1].stops = ["Market"]
+  for edit service in survey.services { service.late_s = 120 }
+  with_tool(() => {
+    write_file("boats.json", json.encode(survey))
+    expect run_command("plan boats.json --max-wall 0 --step 600") == CommandResult {
+      stdout: """
+        Measure          From     To  Minutes added  Calms most
+        Slow to 14 km/h   0 m  600 m           0.77  Market, 68.3 cm to 36.4 cm
+
+        The plan has 0 m of absorbing wall.
+
+        Service  Minutes added  Minutes in all
+        East              0.77            3.24
+        West              0.77            3.24
+
+        Highest waves, with boats early or late
+        Pier      Limit  On time  Boarding        At  Any time  Verdict
+        Market  55.0 cm  25.9 cm   36.4 cm  12:03:28   36.4 cm  ok
+
+        2,400 packets were released. When the last boat left, at 12:05:14,
+        1,320 were traveling, 542 had faded and 538 were gone from the canal.
+
+        Every pier meets its limit during boarding.
+
+        """,
+    }
+  })
+}
+
+test "when no plan holds for late boats, the table says how the piers do on time" with scenarios {
+  var survey = crossing(290, 310, 55.0, "12:00:50")
+  survey.boats[0].wakes.remove_range(0, 2)
+  survey.services[0].late_s = 45
+  with_tool(() => {
+    write_file("boats.json", json.encode(survey))
+    expect run_command("plan boats.json --max-wall 0") == CommandResult {
+      exit_code: 1,
+      stdout: """
+        No plan was found that meets every limit. This is where the search ended.
+
+        Highest waves, with boats early or late
+        Pier      Limit  On time  Boarding        At  Any time  Verdict
+        Market  55.0 cm  48.5 cm   64.5 cm  12:01:50   64.5 cm  OVER
+
+        """,
     }
   })
 }

@@ -79,7 +79,24 @@ fn piers_table(survey: Survey, simulation: Simulation) -> Text {
     ])
   }
 
-  "Highest waves\n" + unicode.format_table(rows, [:left, :right, :right, :right, :right])
+  if not survey.has_margins() {
+    return "Highest waves\n" + unicode.format_table(rows, [:left, :right, :right, :right, :right])
+  }
+
+  for i, cell in on_time_column(survey, simulation) { rows[i].insert(2, cell) }
+  "Highest waves, with boats early or late\n"
+    + unicode.format_table(rows, [:left, :right, :right, :right, :right, :right])
+}
+
+fn on_time_column(survey: Survey, simulation: Simulation) -> List<Text> {
+  punctual = survey.without_margins()
+  var column: List<Text> = ["On time"]
+  for pier in 0..survey.piers.size {
+    height = PierDay(punctual, simulation.traces, pier).boarding_height()
+    column.push(height.map(millimeters => centimeters(millimeters)) else "-")
+  }
+
+  column
 }
 
 fn pier_verdict(day: PierDay) -> Str {

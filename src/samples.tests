@@ -66,6 +66,22 @@ pub fn market(from_m: Int, to_m: Int, limit_cm: F64) -> written.Survey {
   }
 }
 
+// The same canal, where East stops at the pier at noon and West passes it without stopping.
+pub fn crossing(from_m: Int, to_m: Int, limit_cm: F64, west_leaves: Text) -> written.Survey {
+  var survey = market(from_m, to_m, limit_cm)
+  east = Service { ..survey.services[0], name: "East" }
+  west = Service {
+    ..east,
+    name: "West",
+    direction: "inbound",
+    stops: [],
+    departures: [west_leaves],
+  }
+
+  survey.services = [east, west]
+  survey
+}
+
 // The height in millimeters in each second from midnight, until the last wave has gone.
 pub fn heights_of(day: PierDay) -> List<Int> {
   List.filled_by(day.any_time.end(), second => millimeters_for(day.any_time.at(second)))

@@ -5,7 +5,7 @@ import ./canal { Bank, Canal, Section }
 import ./clock_time { ClockTime }
 import ./piers { Berths, Pier }
 import ./plan { BankSection, Plan, zones_fit }
-import ./timetable { BoardingSeconds, Direction, MarginSeconds, Moves, Service, Stop }
+import ./timetable { BoardingSeconds, Direction, MarginSeconds, Moves, Service, Stop, on_time }
 import ./units { Name, Span, Speed }
 import ./wake_table { WakeTable, is_measured }
 
@@ -163,6 +163,13 @@ fn SurveyFile.service(self, entry: ServiceEntry) -> Service {
 
   _ = service.height_at(service.speed) catch e { fail refusal(e.message()) }
   service
+}
+
+pub fn Survey.has_margins(self) -> Bool { @services.any(service => service.moves != on_time) }
+
+pub fn Survey.without_margins(take self) -> Survey {
+  for edit service in @services { service.moves = on_time }
+  self
 }
 
 // Reads a plan for this canal.
