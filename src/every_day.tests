@@ -140,3 +140,35 @@ pub fn Scene.peak(self) -> Peak? {
 
   all.min_by(peak => (-peak.height, peak.boat, peak.move.abs(), -peak.move, peak.second))
 }
+
+// The boats behind a peak, each with its departure, its move and its height alone. They come from
+// the roughest of the days that give the boarding boat its move.
+pub fn Scene.causes(self, peak: Peak) -> List<(Int, Int, Int)> {
+  boats = @boats()
+  var roughest = 0, highest = 0.0
+  for stretch in 0..@stretches() {
+    for day in @days().filter(day => day[peak.boat] == peak.move) {
+      found = density(boats, day, stretch, peak.second)
+      if found > highest {
+        roughest = stretch
+        highest = found
+      }
+    }
+  }
+
+  var causes: List<(Boat, Int)> = [(boats[peak.boat], peak.move)]
+  for i, boat in boats {
+    var best = 0
+    for move in boat.moves() {
+      if boat.adds(move, roughest, peak.second) > boat.adds(best, roughest, peak.second) {
+        best = move
+      }
+    }
+
+    if i != peak.boat and boat.adds(best, roughest, peak.second) > 0.0 { causes.push((boat, best)) }
+  }
+
+  causes.map(((boat, move)) => {
+    (boat.departure, move, millimeters_for(boat.adds(move, roughest, peak.second)))
+  })
+}

@@ -19,6 +19,7 @@ type Command =
 
 data SimulateOptions {
   plan: cli.File?,  // with the slow zones and absorbing walls in this file
+  why: Text?,       // also list the boats behind the highest wave during boarding at this pier
 }
 
 data PlanOptions {
@@ -30,7 +31,7 @@ data PlanOptions {
 }
 
 Command is cli.Cli
-SimulateOptions is cli.Cli { plan as "--plan PLAN" }
+SimulateOptions is cli.Cli { plan as "--plan PLAN", why as "--why PIER" }
 
 PlanOptions is cli.Cli {
   out as "--out PLAN",
@@ -90,10 +91,18 @@ fn run_simulate(survey_file: cli.File, options: SimulateOptions) -> u8 {
     Plan {}
   }
 
+  why: Int? = if options.why is some(name) { pier_named(survey, name) } else { none }
+
   warn_of_ends(survey)
   simulation = simulate(survey, plan)
   print(report.simulation_report(survey, simulation))
+  if why is some(pier) { print("\n" + report.why_report(survey, simulation, pier)) }
   if simulation.meets_limits() { 0 } else { 1 }
+}
+
+fn pier_named(survey: Survey, name: Str) -> Int {
+  survey.piers.find_where(pier => pier.name == name)
+    else fail Failure.bad_input("--why: no pier is named \"{name}\"")
 }
 
 fn run_plan(survey_file: cli.File, options: PlanOptions) -> u8 {

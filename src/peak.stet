@@ -1,14 +1,17 @@
-// The boat that's boarding when a pier has its highest wave, and the day on which it does.
+// When a pier has its highest wave during boarding, and which boats make it.
 import ./pier_day { PierDay }
 import ./survey { Survey }
 import ./timeline { Timeline }
 import ./timetable { Moves }
 import ./trace { Trace }
-import ./traffic { Traffic, Window }
-import ./waves { millimeters_for }
+import ./traffic { Sailing, Traffic, Window }
+import ./waves { Density, millimeters_for }
 
 // `move` is the seconds by which the boat of this window runs late.
 pub data Peak { millimeters: Int, second: Int, window: Window, move: Int }
+
+// A boat behind a peak. `millimeters` is the height of its wake alone, there and then.
+pub data Cause { sailing: Sailing, move: Int, millimeters: Int }
 
 // It's none if no boat stops at the pier. Among equal heights, it takes the first sailing, its
 // smallest move, late before early, and then the earliest second.
@@ -30,6 +33,36 @@ pub fn boarding_peak(survey: Survey, traces: [Trace], pier: Int, day: PierDay) -
   offset = waves.densities.find_where(density => millimeters_for(density) == millimeters)
     else panic("this move has the highest wave")
   Peak { millimeters, second: waves.start + offset, window, move }
+}
+
+// The boat that's boarding, and then each other one whose wake can reach the roughest stretch in
+// the peak's second, moved to where it adds most.
+pub fn Peak.causes(self, survey: Survey, traces: [Trace], pier: Int) -> List<Cause> {
+  boarding = Window { ..@window, moves: Moves.only(@move) }
+  stretches = traffic_at(survey, traces, pier)
+  traffic = stretches.max_by(stretch => stretch.while_boarding(boarding).at(@second))
+    else panic("a pier has a stretch")
+
+  var causes = List<Cause>()
+  for i, sailing in traffic.sailings {
+    allowed = if i == boarding.sailing { boarding.moves } else { sailing.moves }
+    most = most_added(traffic, sailing, allowed, @second)
+    millimeters = millimeters_for(most)
+    if i == boarding.sailing {
+      causes.insert(0, Cause { sailing, move: @move, millimeters })
+    } else if most > 0.0 {
+      move = smallest_move(allowed, moves => most_added(traffic, sailing, moves, @second) == most)
+      causes.push(Cause { sailing, move, millimeters })
+    }
+  }
+
+  causes
+}
+
+// The most that one boat's wake adds in one second, with any of these moves.
+fn most_added(traffic: Traffic, sailing: Sailing, moves: Moves, second: Int) -> Density {
+  elapsed = second - sailing.departure
+  traffic.wakes[sailing.service].part(elapsed - moves.latest, elapsed - moves.earliest).highest()
 }
 
 // For each of a pier's stretches.

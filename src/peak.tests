@@ -38,3 +38,15 @@ test "the peak is the first of the highest that trying every day finds" (seed: u
     expect (expected?.second else 0) >= 0
   }
 }
+
+test "the boats behind a peak are those that trying every day finds" (seed: u64) {
+  var rng = random.new(seed)
+  for _ in 0..10 {
+    scene = every_day.draw(edit rng)
+    (survey, traces) = scene.staged()
+    peak = boarding_peak(survey, traces, 0, PierDay(survey, traces, 0)) else continue
+    found = peak.causes(survey, traces, 0)
+    expect found.map(cause => (cause.sailing.departure, cause.move, cause.millimeters))
+      == scene.causes(scene.peak() else panic("a boat stops"))
+  }
+}

@@ -37,6 +37,26 @@ pub fn no_plan_report(survey: Survey, closest: Plan) -> Text {
     + piers_table(survey, simulate(survey, closest))
 }
 
+// Which boats make the highest wave during boarding at one pier.
+pub fn why_report(survey: Survey, simulation: Simulation, pier: Int) -> Text {
+  name = survey.piers[pier].name
+  peak = boarding_peak(survey, simulation.traces, pier, simulation.days[pier])
+    else return "No boat stops at {name}.\n"
+
+  var rows: List<List<Text>> = [["Service", "Departure", "Running", "Alone"]]
+  for cause in peak.causes(survey, simulation.traces, pier) {
+    rows.push([
+      survey.services[cause.sailing.service].name,
+      clock(cause.sailing.departure),
+      running(cause.move),
+      centimeters(cause.millimeters),
+    ])
+  }
+
+  "Boats behind the highest wave during boarding at {name}\n"
+    + unicode.format_table(rows, [:left, :right, :right, :right])
+}
+
 fn measures_table(survey: Survey, measures: [Effect]) -> Text {
   var rows: List<List<Text>> = [["Measure", "From", "To", "Minutes added", "Calms most"]]
   for effect in measures {
@@ -120,6 +140,10 @@ fn verdict(simulation: Simulation) -> Text {
 }
 
 fn centimeters(millimeters: Int) -> Text { "{millimeters / 10}.{millimeters % 10} cm" }
+
+fn running(move: Int) -> Text {
+  if move == 0 { "on time" } else if move > 0 { "{move} s late" } else { "{-move} s early" }
+}
 
 fn minutes(micros: Int) -> Text { (F64(micros) / F64(60 * micros_per_second)).to_fixed(2) }
 
