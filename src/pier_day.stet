@@ -3,18 +3,19 @@ import ./survey { Survey }
 import ./timeline { Timeline }
 import ./timetable { on_time }
 import ./trace { Trace }
-import ./traffic { Traffic, Window, sailings_of }
+import ./traffic { Traffic, Window, opening_time, sailings_of }
 import ./units { Height }
 import ./waves { Density, energy_density, millimeters_for }
 
 // In each second, the waves are the highest at any stretch of the pier, on any possible day.
-pub data PierDay {
-  limit: Height,
-  boardings: List<Window>,
-  any_time: Timeline,
+pub type PierDay {
+  pub readonly limit: Height,
+  pub readonly boardings: List<Window>,
+  pub readonly any_time: Timeline,
 
   // This only counts the days on which a boat is boarding in that second.
-  while_boarding: Timeline,
+  pub readonly while_boarding: Timeline,
+  highest_boarding: Density,
 }
 
 // `traces` has one trace for each of the survey's services.
@@ -48,8 +49,9 @@ pub fn PierDay.new(survey: Survey, traces: [Trace], pier: Int) -> PierDay {
     }
   }
 
+  sailings = sailings_of(survey.services)
   var boardings = List<Window>()
-  for i, sailing in sailings_of(survey.services) {
+  for i, sailing in sailings {
     for stop in traces[sailing.service].trip.boardings {
       if stop.pier != pier { continue }
       (first, last) = (sailing.departure + stop.first, sailing.departure + stop.last)
@@ -57,7 +59,8 @@ pub fn PierDay.new(survey: Survey, traces: [Trace], pier: Int) -> PierDay {
     }
   }
 
-  var any_time = Timeline {}, while_boarding = Timeline {}
+  start = opening_time(sailings)
+  var any_time = Timeline { start }, while_boarding = Timeline { start }
   for stretch in 0..survey.piers[pier].stretches().size {
     traffic = Traffic(survey, traces, pier, stretch)
     waves = traffic.any_time()
@@ -75,7 +78,8 @@ pub fn PierDay.new(survey: Survey, traces: [Trace], pier: Int) -> PierDay {
     }
   }
 
-  PierDay { limit: survey.piers[pier].limit_cm, boardings, any_time, while_boarding }
+  limit = survey.piers[pier].limit_cm
+  PierDay { limit, boardings, any_time, highest_boarding: while_boarding.highest(), while_boarding }
 }
 
 pub spec fn covers_stretches(survey: Survey, traces: [Trace], pier: Int, waves: Timeline) -> Bool {
@@ -121,16 +125,7 @@ pub fn PierDay.boarding_height(self) -> Int? {
     }
   }
 
-  var highest: Density? = none
-  for window in @boardings {
-    for second in window.earliest()..=window.latest() {
-      density = @while_boarding.at(second)
-      if highest is some(peak) and peak >= density { continue }
-      highest = density
-    }
-  }
-
-  millimeters_for(try highest)
+  if @boardings.is_empty() { none } else { millimeters_for(@highest_boarding) }
 }
 
 // The highest wave at any time, in millimeters.

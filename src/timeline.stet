@@ -26,10 +26,7 @@ pub fn Timeline.part(self, first: Int, last: Int) -> Timeline {
 
 // Makes room for the seconds from `start` until `end`, and changes no wave.
 pub fn Timeline.cover(edit self, start: Int, end: Int) {
-  if start < @start {
-    @densities = List<Density>.filled(@start - start, 0.0) + @densities
-    @start = start
-  }
+  require @start <= start
 
   @densities.grow_to(end - @start, 0.0)
 }
@@ -41,7 +38,7 @@ pub fn Timeline.add(edit self, other: Timeline, delay: Int) {
   }
 }
 
-// In each second, keeps the higher of the two.
+// In each second, keeps the higher of the two. The other can't start before this one.
 pub fn Timeline.raise_to(edit self, other: Timeline) {
   @cover(other.start, other.end())
   offset = other.start - @start

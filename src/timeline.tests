@@ -14,11 +14,11 @@ test "waves are added only where there's room for them" {
   expect total == Timeline { start: 5, densities: [4.0, 5.0, 3.0] }
 }
 
-test "a timeline is raised to another that begins before it or ends after it" {
+test "a timeline is raised to another that ends after it" {
   var highest = copy swell
-  highest.raise_to(Timeline { start: 3, densities: [4.0, 0.0, 2.0, 2.0] })
+  highest.raise_to(Timeline { start: 5, densities: [2.0, 2.0] })
   highest.raise_to(Timeline { start: 9, densities: [5.0] })
-  expect highest == Timeline { start: 3, densities: [4.0, 0.0, 2.0, 3.0, 2.0, 0.0, 5.0] }
+  expect highest == Timeline { start: 5, densities: [2.0, 3.0, 2.0, 0.0, 5.0] }
 }
 
 test "a widened timeline has the highest wave of any move" {

@@ -44,6 +44,12 @@ pub fn sailings_of(services: [Service]) -> List<Sailing> {
   sailings
 }
 
+// The first second in which any boat may be in the canal.
+pub fn opening_time(sailings: [Sailing]) -> Int {
+  sailings.map(sailing => sailing.departure + sailing.moves.earliest).min()
+    else panic("a survey has a departure")
+}
+
 // `traces` has one trace for each of the survey's services.
 pub fn Traffic.new(survey: Survey, traces: [Trace], pier: Int, stretch: Int) -> Traffic {
   wakes = traces.map(trace => spread(trace.exposures[pier][stretch], survey.wake_seconds))
@@ -53,7 +59,7 @@ pub fn Traffic.new(survey: Survey, traces: [Trace], pier: Int, stretch: Int) -> 
 
 // In each second, the highest waves of any possible day.
 pub fn Traffic.any_time(self) -> Timeline {
-  var total = Timeline {}
+  var total = Timeline { start: opening_time(@sailings) }
   for sailing in @sailings {
     wake = @widest[sailing.service]
     total.cover(sailing.departure + wake.start, sailing.departure + wake.end())
