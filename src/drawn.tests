@@ -54,6 +54,39 @@ pub fn plan(edit rng: Rng, drawn: Survey) -> Plan {
   measures
 }
 
+// Each margin is 0, a few seconds, a minute or two, or the most that's allowed.
+pub fn give_margins(edit rng: Rng, edit drawn: Survey) {
+  for edit listed in drawn.services {
+    listed.early_s = [0, rng.below(10), rng.below(150), 1800][rng.below(4)]
+    listed.late_s = [0, rng.below(10), rng.below(150), 1800][rng.below(4)]
+  }
+}
+
+// One possible day, as a survey without margins. Its boats are often at an end of theirs.
+pub fn possible_day(edit rng: Rng, drawn: Survey) -> Survey {
+  on_day(drawn, (listed, _) => {
+    anywhere = between(edit rng, -listed.early_s, listed.late_s)
+    nearby = between(edit rng, -min(listed.early_s, 30), min(listed.late_s, 30))
+    [-listed.early_s, listed.late_s, anywhere, nearby][rng.below(4)]
+  })
+}
+
+// The survey without margins, and with each departure moved by the seconds that `move` gives it.
+pub fn on_day(take drawn: Survey, move: fn(Service, Text) -> Int) -> Survey {
+  for edit listed in drawn.services {
+    departures = listed.departures.map(departure => {
+      parts = departure.split(':').map(digits => digits.to_int() else panic("it's a time"))
+      seconds = move(listed, departure)
+      expect -listed.early_s <= seconds <= listed.late_s
+      clock(3600 * parts[0] + 60 * parts[1] + parts[2] + seconds)
+    })
+
+    listed = Service { ..listed, departures, early_s: 0, late_s: 0 }
+  }
+
+  drawn
+}
+
 pub fn are_apart(a: Strip, b: Strip) -> Bool {
   a.bank != b.bank or a.to_m <= b.from_m or b.to_m <= a.from_m
 }

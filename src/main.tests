@@ -659,6 +659,96 @@ test "a drawn survey's plan can be carried out, calms every boarding and shows i
   })
 }
 
+test "no possible day is rougher than the report, and the day that --why lists is as rough" (
+  seed: u64,
+) with scenarios {
+  var rng = random.new(seed)
+  var survey = drawn.survey(edit rng, 1800)
+  drawn.give_margins(edit rng, edit survey)
+  plan = drawn.plan(edit rng, survey)
+  with_tool(() => {
+    write_file("plan.json", json.encode(plan))
+    for i, pier in survey.piers {
+      printed = simulated(survey, pier.name)
+      shown = heights_shown(printed, pier.name)
+      for _ in 0..3 {
+        found = heights_shown(simulated(drawn.possible_day(edit rng, survey), pier.name), pier.name)
+        expect found.boarding <= shown.boarding and found.any_time <= shown.any_time
+      }
+
+      on_time = heights_shown(simulated(drawn.on_day(survey, (_, _) => 0), pier.name), pier.name)
+      expect on_time.boarding == shown.on_time
+
+      worst = listed_day(survey, printed)
+      expect heights_shown(simulated(worst, pier.name), pier.name).boarding == shown.boarding
+
+      // The full model agrees, with the same rounding as in comparison.tests.
+      model = Model(worst, plan)
+      heights = model.heights(i)
+      var highest = 0.0
+      for (first, last) in model.boardings[i] {
+        for second in first..=last { highest = max(highest, heights.get(second) else 0.0) }
+      }
+
+      expect highest - 0.25 <= 10.0 * shown.boarding <= highest + 1.01
+    }
+  })
+}
+
+test "a plan for boats that run early or late calms their worst day, and others" (seed: u64)
+    with scenarios {
+  var rng = random.new(seed)
+  var survey = drawn.survey(edit rng, 1800)
+  drawn.give_margins(edit rng, edit survey)
+  with_tool(() => {
+    write_file("drawn.json", json.encode(survey))
+    proposed = run_command("plan drawn.json --out plan.json --step {10 + rng.below(40)}")
+    if proposed.stdout.starts_with("No plan was found") {
+      expect proposed.exit_code == 1 and read_file("plan.json") is none
+      return
+    }
+
+    expect proposed.exit_code == 0
+    plan = json.decode_strict<written.Plan>(read_file("plan.json") else panic("it was saved"))
+    expect_minutes(survey, plan, proposed.stdout)
+    expect_calm(drawn.possible_day(edit rng, survey), plan)
+    for pier in survey.piers {
+      expect_calm(listed_day(survey, simulated(survey, pier.name)), plan)
+    }
+  })
+}
+
+// What's printed for a survey under plan.json, with --why.
+fn simulated(survey: written.Survey, pier: Str) -> Text {
+  write_file("day.json", json.encode(survey))
+  run_command("simulate day.json --plan plan.json --why \"{pier}\"").stdout
+}
+
+// In centimeters, and 0 where no boat stops.
+data Heights { on_time: F64, boarding: F64, any_time: F64 }
+
+fn heights_shown(printed: Text, pier: Str) -> Heights {
+  cells = row_starting(printed, "{pier} ").filter_map(word => word.to_float())
+  match cells {
+    [_, any_time] => Heights { on_time: 0.0, boarding: 0.0, any_time }
+    [_, boarding, any_time] => Heights { on_time: boarding, boarding, any_time }
+    [_, on_time, boarding, any_time] => Heights { on_time, boarding, any_time }
+    else => panic("a row has a limit and up to three heights")
+  }
+}
+
+// The day on which the boats run as --why lists them, and the rest are on time.
+fn listed_day(survey: written.Survey, printed: Text) -> written.Survey {
+  var rows = printed.lines().map(line => line.words().list().join(" "))
+  drawn.on_day(survey, (service, departure) => {
+    start = "{service.name} {departure} "
+    row = rows.remove(rows.find_where(line => line.starts_with(start)) else return 0)
+    words = row.trim_prefix(start).words().list()
+    seconds = words[0].to_int() else return 0
+    if words[2] == "early" { -seconds } else { seconds }
+  })
+}
+
 fn expect_calm(survey: written.Survey, plan: written.Plan) {
   model = Model(survey, plan)
   for i, pier in survey.piers {

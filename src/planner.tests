@@ -123,9 +123,8 @@ test "a plan is found if one limit everywhere would do, with every wall lined" {
 }
 
 // Each pier's limit is set to just what a plain plan gives it, so a plan is known to exist.
-test "a plan is found whenever one limit or none would do, with every wall or none" (seed: u64) {
-  var rng = random.new(seed)
-  var survey = Survey.read(json.encode(drawn.survey(edit rng, 0)))
+fn expect_plain_plan_found(edit rng: random.Rng, source: written.Survey) {
+  var survey = Survey.read(json.encode(source))
   speeds = survey.services.flat_map(service => service.wakes.map(row => row.speed_kmh))
   var plain = Layout(survey, survey.canal.length())
   plain.stretches[0].limit = speeds.get(rng.below(speeds.size + 1))
@@ -138,4 +137,17 @@ test "a plan is found whenever one limit or none would do, with every wall or no
 
   plan = propose(survey, Preferences { step: 5 + rng.below(49), max_wall: known.wall_length() })
   expect simulate(survey, plan).meets_limits()
+}
+
+test "a plan is found whenever one limit or none would do, with every wall or none" (seed: u64) {
+  var rng = random.new(seed)
+  source = drawn.survey(edit rng, 0)
+  expect_plain_plan_found(edit rng, source)
+}
+
+test "such a plan is also found when boats run early or late" (seed: u64) {
+  var rng = random.new(seed)
+  var source = drawn.survey(edit rng, 0)
+  drawn.give_margins(edit rng, edit source)
+  expect_plain_plan_found(edit rng, source)
 }

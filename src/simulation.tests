@@ -5,6 +5,7 @@ import ./drawn
 import ./peak { boarding_peak }
 import ./plan { BankSection, SlowZone }
 import ./samples { heights_of, small, small_with }
+import ./timeline { Timeline }
 import ./traffic { Window }
 
 // A straight canal with a short pier, where a boat with a 20 cm wake passes at each departure.
@@ -84,16 +85,21 @@ test "a boarding after midnight is judged like any other" {
 
 test "moving every departure by the same time changes no height, verdict or count" (seed: u64) {
   var rng = random.new(seed)
+  has_margins = each(false, true)
   shift = [24 * 3600 - 30, 48 * 3600 - 60, rng.below(48 * 3600 - 60)][rng.below(3)]
   var same_rng = copy rng
-  written = drawn.survey(edit rng, 0)
-  early = Survey.read(json.encode(written))
-  late = Survey.read(json.encode(drawn.survey(edit same_rng, shift)))
+  var written = drawn.survey(edit rng, 0), shifted = drawn.survey(edit same_rng, shift)
+  if has_margins {
+    drawn.give_margins(edit rng, edit written)
+    drawn.give_margins(edit same_rng, edit shifted)
+  }
+
+  (early, late) = (Survey.read(json.encode(written)), Survey.read(json.encode(shifted)))
   plan = early.read_plan(json.encode(drawn.plan(edit rng, written)))
   (before, after) = (simulate(early, plan), simulate(late, plan))
   for pier, day in before.days {
     moved = after.days[pier]
-    expect heights_of(moved) == List.filled(shift, 0) + heights_of(day)
+    expect moved.any_time == Timeline { ..day.any_time, start: day.any_time.start + shift }
     expect moved.meets_limit() == day.meets_limit()
     expect boarding_peak(late, after.traces, pier, moved)
         .map(peak => (peak.millimeters, peak.second - shift, peak.move))
