@@ -1,6 +1,6 @@
 #!/bin/sh
 # Plans a canal of real size, which takes about two minutes on four cores, and replays the plan.
-# PROGRAM names the built program.
+# It then does the same for boats that may be two minutes early or late. PROGRAM names the built program.
 set -eu
 folder=$(mktemp -d)
 trap 'rm -r "$folder"' EXIT
@@ -11,3 +11,7 @@ python3 "$(dirname "$0")/../test/long_canal.py" > "$folder/long.json"
 
 # A search that chases lucky timing ends with a plan that costs over six minutes.
 awk '/^Local east/ { print; found = $3 < 5.5 } END { exit !found }' "$folder/out"
+
+python3 "$(dirname "$0")/../test/long_canal.py" 20 120 > "$folder/long.json"
+"$PROGRAM" plan "$folder/long.json" --out "$folder/plan.json" > "$folder/out"
+"$PROGRAM" simulate "$folder/long.json" --plan "$folder/plan.json" | grep 'Every pier meets its limit'

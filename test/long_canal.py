@@ -1,10 +1,12 @@
 # Prints a made-up survey of the size of Bangkok's Saen Saep line: 18 km of canal with a section every
 # 50 m, 27 piers, and 300 trips in a day. The piers are 20 m long, unless an argument gives a length.
+# A second argument gives the seconds that every boat may run early or late.
 import json
 import math
 import sys
 
 pier_length = int(sys.argv[1]) if len(sys.argv) > 1 else 20
+margin = int(sys.argv[2]) if len(sys.argv) > 2 else 0
 
 sections, x, y = [], 0.0, 0.0
 for i in range(361):
@@ -38,6 +40,8 @@ def service(name, direction, speed, stops, first_minute, interval, trips):
         "stops": stops,
         "boarding_s": 40,
         "departures": [f"{minute // 60:02}:{minute % 60:02}" for minute in minutes],
+        "early_s": margin,
+        "late_s": margin,
     }
 
 
