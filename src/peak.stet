@@ -16,6 +16,20 @@ pub data Cause { sailing: Sailing, move: Int, millimeters: Int }
 // It's none if no boat stops at the pier. Among equal heights, it takes the first sailing, its
 // smallest move, late before early, and then the earliest second.
 pub fn boarding_peak(survey: Survey, traces: [Trace], pier: Int, day: PierDay) -> Peak? {
+  claim result?.millimeters == day.boarding_height()
+
+  // It's a second in which one of the pier's boats is boarding, once that boat is moved.
+  claim if result is some(peak) {
+    day.boardings.has(peak.window)
+      and peak.window.first + peak.move <= peak.second <= peak.window.last + peak.move
+  }
+
+  // With that move, the boat's highest wave in that second is the one that's shown.
+  claim if result is some(peak) {
+    waves = roughest(traffic_at(survey, traces, pier), peak.window.moved(peak.move))
+    millimeters_for(waves.density(peak.second)) == peak.millimeters
+  }
+
   millimeters = try day.boarding_height()
   stretches = traffic_at(survey, traces, pier)
 
@@ -29,7 +43,7 @@ pub fn boarding_peak(survey: Survey, traces: [Trace], pier: Int, day: PierDay) -
     reaches(roughest(stretches, Window { ..window, moves }), millimeters)
   })
 
-  waves = roughest(stretches, Window { ..window, moves: Moves.only(move) })
+  waves = roughest(stretches, window.moved(move))
   offset = waves.densities.find_where(density => millimeters_for(density) == millimeters)
     else panic("this move has the highest wave")
   Peak { millimeters, second: waves.start + offset, window, move }
@@ -38,7 +52,7 @@ pub fn boarding_peak(survey: Survey, traces: [Trace], pier: Int, day: PierDay) -
 // The boat that's boarding, and then each other one whose wake can reach the roughest stretch in
 // the peak's second, moved to where it adds most.
 pub fn Peak.causes(self, survey: Survey, traces: [Trace], pier: Int) -> List<Cause> {
-  boarding = Window { ..@window, moves: Moves.only(@move) }
+  boarding = @window.moved(@move)
   stretches = traffic_at(survey, traces, pier)
   traffic = stretches.max_by(stretch => stretch.while_boarding(boarding).at(@second))
     else panic("a pier has a stretch")
@@ -72,6 +86,9 @@ fn traffic_at(survey: Survey, traces: [Trace], pier: Int) -> List<Traffic> {
 
 // In each second, the highest waves that one boat may board in, at any of the stretches.
 fn roughest(stretches: [Traffic], window: Window) -> Timeline {
+  claim result.start == window.earliest()
+  claim result.densities.size <= max(window.latest() + 1 - window.earliest(), 0)
+
   var waves = Timeline { start: window.earliest() }
   for traffic in stretches { waves.raise_to(traffic.while_boarding(window)) }
   waves

@@ -1,15 +1,19 @@
 // Searches for a cheap plan that meets every pier's limit. The search is greedy, so it may miss a
 // cheaper plan, but it doesn't have to be trusted: a whole simulation has the last word.
+part proofs/planner
+
 import parallel
 import ./layout { Change, Layout, usable_limits }
-import ./pier_day { PierDay, is_safe }
+import ./pier_day { covers_stretches, holds_on_every_day, is_safe }
 import ./plan { Plan }
-import ./simulation { Simulation, simulate, simulate_pier, simulate_pier_in_step }
+import ./simulation {
+  Simulation, judges_every_stop, simulate, simulate_pier, simulate_pier_in_step,
+}
 import ./survey { Survey }
 import ./timetable { micros_per_second }
-import ./traffic { Traffic }
+import ./trace { Trace }
+import ./traffic { Traffic, sailings_of }
 import ./units { Meters, Span, Speed }
-import ./waves { millimeters_for }
 
 pub type Length = Int where 1 <= it <= 1_000_000
 
@@ -42,13 +46,10 @@ pub fn propose(survey: Survey, preferences: Preferences) -> Plan {
     every day in simulate(survey, result).days { is_safe(day) }
   }
 
-  // The same from a passenger's side, without relying on the boardings that a pier's day lists.
+  // The same from a passenger's side, without relying on what a pier's day lists or adds up.
   claim if succeeds {
-    is_calm_at_every_stop(survey, result, simulate(survey, result).days)
+    is_calm_at_every_stop(survey, result, simulate(survey, result).traces)
   }
-
-  // That holds wherever along a pier they board.
-  claim if succeeds { is_calm_at_every_stretch(survey, simulate(survey, result)) }
 
   // It's a plan that `simulate --plan` accepts.
   claim if succeeds { survey.accepts(result) }
@@ -58,39 +59,39 @@ pub fn propose(survey: Survey, preferences: Preferences) -> Plan {
   plan = search.best_layout().plan()
   survey.check_plan(plan) catch _ { panic("a layout only makes plans that its survey accepts") }
   if not search.can_build(plan) { panic("the search only adds walls that can be built") }
-  if not simulate(survey, plan).meets_limits() { fail NoPlan { closest: plan } }
+  simulation = simulate(survey, plan)
+  if not simulation.meets_limits() { fail NoPlan { closest: plan } }
+  proof safe_days_are_calm(survey, plan, simulation)
   plan
 }
 
-// Whenever a timetabled boat stands at one of its piers, the waves there are within that pier's
-// limit.
-spec fn is_calm_at_every_stop(survey: Survey, plan: Plan, days: [PierDay]) -> Bool {
-  every service in survey.services {
+// Whenever a timetabled boat stands at one of its piers, on any possible day, the waves at each
+// stretch of that pier are within its limit.
+spec fn is_calm_at_every_stop(survey: Survey, plan: Plan, traces: [Trace]) -> Bool {
+  every boat, sailing in sailings_of(survey.services) {
+    service = survey.services[sailing.service]
     every k, stop in service.stops {
-      arrives = service.arrival(survey.canal.length(), plan.slow_zones, k)
-      leaves = arrives + service.dwell()
-      every departure in service.departures {
-        every second in departure + arrives / micros_per_second
-            ..=departure + leaves / micros_per_second {
-          days.get(stop.pier) is some(day)
-            and day.height_at(second) <= survey.piers[stop.pier].limit_cm.units
-        }
+      every stretch in 0..survey.piers[stop.pier].stretches().size {
+        is_calm_at(survey, plan, Traffic(survey, traces, stop.pier, stretch), boat, service, k)
       }
     }
   }
 }
 
-spec fn is_calm_at_every_stretch(survey: Survey, simulation: Simulation) -> Bool {
-  every i, pier in survey.piers {
-    every stretch in 0..pier.stretches().size {
-      traffic = Traffic(survey, simulation.traces, i, stretch)
-      every window in simulation.days[i].boardings {
-        every second in window.earliest()..=window.latest() {
-          millimeters_for(traffic.while_boarding(window).at(second)) <= pier.limit_cm.units
-        }
-      }
-    }
-  }
+spec fn is_calm_at(
+  survey: Survey,
+  plan: Plan,
+  traffic: Traffic,
+  boat: Int,
+  service: timetable.Service,
+  stop: Int,
+) -> Bool {
+  require 0 <= stop < service.stops.size
+
+  arrives = service.arrival(survey.canal.length(), plan.slow_zones, stop)
+  leaves = arrives + service.dwell()
+  limit = survey.piers[service.stops[stop].pier].limit_cm
+  traffic.stays_within(boat, arrives / micros_per_second, leaves / micros_per_second, limit.units)
 }
 
 fn Search.best_layout(self) -> Layout {

@@ -6,6 +6,7 @@ import ./plan { Plan }
 import ./survey { Survey }
 import ./timetable { micros_per_second }
 import ./trace { Trace }
+import ./traffic { sailings_of }
 import ./units { Span }
 
 // It has a trace for each service, and a day for each pier.
@@ -17,8 +18,8 @@ pub fn simulate(survey: Survey, plan: Plan) -> Simulation {
   claim result.days.size == survey.piers.size
   claim every i, day in result.days { day.limit == survey.piers[i].limit_cm }
 
-  // No pier looks calmer than any of its stretches.
-  claim every i, day in result.days { covers_stretches(survey, result.traces, i, day.any_time) }
+  // No pier looks calmer than any of its stretches is, on any possible day.
+  claim every i, day in result.days { covers_stretches(survey, result.traces, i, day) }
 
   // Each service runs its own trip under this plan, and leaves on time.
   claim result.traces.size == survey.services.size
@@ -34,26 +35,27 @@ pub fn simulate(survey: Survey, plan: Plan) -> Simulation {
   }
 
   // Each stop of each departure is judged, for as long as the boat stands there.
-  claim if survey.accepts(plan) {
-    every service in survey.services {
-      every k, stop in service.stops {
-        every departure in service.departures {
-          has_window(
-            result.days[stop.pier].boardings,
-            departure
-              + service.arrival(survey.canal.length(), plan.slow_zones, k) / micros_per_second,
-            departure
-              + (service.arrival(survey.canal.length(), plan.slow_zones, k) + service.dwell())
-                / micros_per_second,
-          )
-        }
-      }
-    }
-  }
+  claim if survey.accepts(plan) { judges_every_stop(survey, plan, result.days) }
 
   traces = trace_services(survey, plan, survey.canal.span, _ => 0)
   days = parallel.filled_by(survey.piers.size, pier => PierDay(survey, traces, pier))
   Simulation { traces, days }
+}
+
+pub spec fn judges_every_stop(survey: Survey, plan: Plan, days: [PierDay]) -> Bool {
+  every i, sailing in sailings_of(survey.services) {
+    service = survey.services[sailing.service]
+    every k, stop in service.stops {
+      arrives = service.arrival(survey.canal.length(), plan.slow_zones, k)
+      has_window(
+        days[stop.pier].boardings,
+        i,
+        sailing,
+        arrives / micros_per_second,
+        (arrives + service.dwell()) / micros_per_second,
+      )
+    }
+  }
 }
 
 // One pier's day, with only the packets that are shed in one part of the canal. It's much quicker

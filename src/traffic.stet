@@ -4,12 +4,14 @@
 // Energies add, and each boat moves by itself. So the worst day for one second is the one on which
 // every boat has the move that adds most just then, and no days need to be tried. The boats are
 // always added in the survey's order, which makes even the rounding that of the day itself.
+part proofs/traffic
+
 import ./piers { Exposure }
 import ./survey { Survey }
-import ./timeline { Timeline }
+import ./timeline { Timeline, is_allowed_for }
 import ./timetable { Moves, Service, on_time }
 import ./trace { Trace }
-import ./waves { Density }
+import ./waves { Density, is_at_most }
 
 // One departure of one service.
 pub data Sailing { service: Int, departure: Int, moves: Moves }
@@ -21,6 +23,9 @@ pub data Window { sailing: Int, first: Int, last: Int, moves: Moves = on_time }
 pub fn Window.earliest(self) -> Int { @first + @moves.earliest }
 pub fn Window.latest(self) -> Int { @last + @moves.latest }
 
+// The boarding on just the days when the boat has this move.
+pub fn Window.moved(self, move: Int) -> Window { Window { ..self, moves: Moves.only(move) } }
+
 // The timelines are for each service, and count from a timetabled departure.
 pub type Traffic {
   pub readonly sailings: List<Sailing>,
@@ -31,9 +36,99 @@ pub type Traffic {
   // The most that a boat can add in each second, with any of its moves.
   widest: List<Timeline>,
 }
+  claim @widest.size == @wakes.size and every sailing in @sailings {
+    0 <= sailing.service < @wakes.size
+      and @widest[sailing.service].allows_for(
+        @wakes[sailing.service],
+        sailing.moves.earliest,
+        sailing.moves.latest,
+      )
+  }
+
+// A day has a move for each sailing, and is possible if each is within that sailing's margins.
+pub spec fn is_possible(sailings: [Sailing], day: [Int]) -> Bool {
+  day.size == sailings.size
+    and every i, sailing in sailings { sailing.moves.earliest <= day[i] <= sailing.moves.latest }
+}
+
+// The waves in one second of one day: the sum of the boats' wakes, each moved as its boat is.
+pub spec fn Traffic.density_on(self, day: [Int], second: Int) -> F64 {
+  claim result >= 0.0
+
+  @sum_on(day, @sailings.size, second)
+}
+
+spec fn Traffic.sum_on(self, day: [Int], boats: Int, second: Int) -> F64 {
+  claim result >= 0.0
+
+  if boats <= 0 { return 0.0 }
+  @sum_on(day, boats - 1, second) + @share_on(day, boats - 1, second)
+}
+
+spec fn Traffic.share_on(self, day: [Int], boat: Int, second: Int) -> Density {
+  sailing = @sailings.get(boat) else return 0.0
+  move = day.get(boat) else return 0.0
+  @wakes[sailing.service].density(second - sailing.departure - move)
+}
+
+// Whether the boat stands at its pier in this second of some day.
+pub spec fn Window.may_have(self, second: Int) -> Bool {
+  @first + @moves.earliest <= second <= @last + @moves.latest
+}
+
+// Whether the boat stands at its pier in this second of this day.
+pub spec fn Window.has(self, day: [Int], second: Int) -> Bool {
+  day.get(@sailing) is some(move)
+    and @moves.earliest <= move <= @moves.latest
+    and @first + move <= second <= @last + move
+}
+
+// On every possible day, the waves are no higher than this from `first` to `last` seconds after one
+// boat really leaves.
+pub spec fn Traffic.stays_within(self, boat: Int, first: Int, last: Int, millimeters: Int) -> Bool {
+  every day: List<Int> {
+    every second: Int {
+      if is_possible(@sailings, day)
+          and first <= second - (@sailings[boat].departure + day[boat]) <= last {
+        is_at_most(@density_on(day, second), millimeters)
+      }
+    }
+  }
+}
+
+// No possible day has higher waves than these, in any second.
+pub spec fn Traffic.is_never_above(self, waves: Timeline) -> Bool {
+  @allows_for(@sailings.size, waves)
+}
+
+// Nor does any have higher waves while this boat is boarding.
+pub spec fn Traffic.is_never_above_in(self, window: Window, waves: Timeline) -> Bool {
+  @allows_for_in(@sailings.size, window, waves)
+}
 
 // In the survey's order.
 pub fn sailings_of(services: [Service]) -> List<Sailing> {
+  // Every departure is there once, with its service's margins.
+  claim result == range_list(0, services.size).flat_map(i => {
+    services[i].departures.map(departure => Sailing {
+      service: i,
+      departure,
+      moves: services[i].moves,
+    })
+  })
+
+  claim every i, service in services {
+    every departure in service.departures {
+      result.has(Sailing { service: i, departure, moves: service.moves })
+    }
+  }
+
+  claim every sailing in result {
+    services.get(sailing.service) is some(service)
+      and service.departures.has(sailing.departure)
+      and service.moves == sailing.moves
+  }
+
   var sailings = List<Sailing>()
   for i, service in services {
     for departure in service.departures {
@@ -52,6 +147,12 @@ pub fn opening_time(sailings: [Sailing]) -> Int {
 
 // `traces` has one trace for each of the survey's services.
 pub fn Traffic.new(survey: Survey, traces: [Trace], pier: Int, stretch: Int) -> Traffic {
+  require traces.size == survey.services.size
+  claim result.sailings == sailings_of(survey.services)
+  claim result.wakes.size == traces.size and every i, trace in traces {
+    identical(result.wakes[i], spread(trace.exposures[pier][stretch], survey.wake_seconds))
+  }
+
   wakes = traces.map(trace => spread(trace.exposures[pier][stretch], survey.wake_seconds))
   widest = List.filled_by(wakes.size, i => wakes[i].widened(survey.services[i].moves))
   Traffic { sailings: sailings_of(survey.services), wakes, widest }
@@ -59,11 +160,17 @@ pub fn Traffic.new(survey: Survey, traces: [Trace], pier: Int, stretch: Int) -> 
 
 // In each second, the highest waves of any possible day.
 pub fn Traffic.any_time(self) -> Timeline {
+  claim @is_never_above(result)
+
   var total = Timeline { start: opening_time(@sailings) }
-  for sailing in @sailings {
+  for i, sailing in @sailings {
+    invariant @allows_for(i, total)
+
+    spec before = total
     wake = @widest[sailing.service]
     total.cover(sailing.departure + wake.start, sailing.departure + wake.end())
     total.add(wake, sailing.departure)
+    proof one_more(self, i, before, total)
   }
 
   total
@@ -72,14 +179,25 @@ pub fn Traffic.any_time(self) -> Timeline {
 // In each second, the highest waves of the possible days on which one boat is boarding just then.
 // Its own wake moves with it, so only the part of that which comes during its stop counts.
 pub fn Traffic.while_boarding(self, window: Window) -> Timeline {
+  claim @is_never_above_in(window, result)
+  claim result.start == window.earliest()
+  claim result.densities.size == max(window.latest() + 1 - window.earliest(), 0)
+
   boat = @sailings[window.sailing]
-  own = @wakes[boat.service].part(window.first - boat.departure, window.last - boat.departure)
-    .widened(window.moves)
+  stop = @wakes[boat.service].part(window.first - boat.departure, window.last - boat.departure)
+  own = stop.widened(window.moves)
 
   var total = Timeline { start: window.earliest() }
   total.cover(total.start, window.latest() + 1)
   for i, sailing in @sailings {
-    total.add(if i == window.sailing { own } else { @widest[sailing.service] }, sailing.departure)
+    invariant total.start == window.earliest()
+      and total.densities.size == max(window.latest() + 1 - total.start, 0)
+    invariant @allows_for_in(i, window, total)
+
+    wake = if i == window.sailing { own } else { @widest[sailing.service] }
+    spec before = total
+    total.add(wake, sailing.departure)
+    proof one_more_in(self, window, stop, wake, i, before, total)
   }
 
   total

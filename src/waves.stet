@@ -68,6 +68,31 @@ pub fn millimeters_for(density: F64) -> Int {
     else panic("an energy density is finite and not negative")
 }
 
+// Waves of this density are no higher than this, once they're rounded up.
+pub spec fn is_at_most(density: F64, millimeters: Int) -> Bool {
+  millimeters_for(density) returns _ and millimeters_for(density) <= millimeters
+}
+
+// Less energy never makes a higher wave, even after rounding.
+pub proof fn less_is_lower(less: F64, more: F64, millimeters: Int) {
+  require 0.0 <= less <= more, is_at_most(more, millimeters)
+  claim is_at_most(less, millimeters)
+
+  low = 8.0 * less / (water_density * gravity)
+  high = 8.0 * more / (water_density * gravity)
+  prove 0.0 <= low <= high
+  roots_keep_order(low, high)
+  prove 1000.0 * low.sqrt() <= 1000.0 * high.sqrt()
+  prove (1000.0 * low.sqrt()).ceil() <= (1000.0 * high.sqrt()).ceil()
+}
+
+pub proof fn calm_is_flat() { claim is_at_most(0.0, 0) }
+
+proof fn roots_keep_order(low: F64, high: F64) {
+  require 0.0 <= low <= high
+  claim 0.0 <= low.sqrt() and low.sqrt() <= high.sqrt()
+}
+
 // The waves that leave one side of a boat. Each has the energy that would cross a line beside the
 // track if waves of the measured height ran past for `seconds`.
 pub fn wake(speed: Speed, height: Height, depth: F64, seconds: F64) -> List<Ray> {
