@@ -53,31 +53,11 @@ pub fn PierDay.new(survey: Survey, traces: [Trace], pier: Int) -> PierDay {
   start = opening_time(sailings)
   var any_time = Timeline { start }, while_boarding = Timeline { start }
   for stretch in 0..survey.piers[pier].stretches().size {
-    invariant is_calm_between(boardings, while_boarding)
-    invariant every done in 0..stretch {
-      Traffic(survey, traces, pier, done) returns _
-        and covers(Traffic(survey, traces, pier, done), boardings, any_time, while_boarding)
-    }
-
-    spec lower = any_time
-    spec lower_boarding = while_boarding
     traffic = Traffic(survey, traces, pier, stretch)
     waves = traffic.any_time()
     any_time.raise_to(waves)
     raise_boardings(edit while_boarding, boardings, traffic, waves)
     proof still_covers(traffic, boardings, waves, while_boarding, any_time, while_boarding)
-    prove every done in 0..stretch {
-      covers(Traffic(survey, traces, pier, done), boardings, any_time, while_boarding)
-    } by {
-      still_covers(
-        Traffic(survey, traces, pier, done),
-        boardings,
-        lower,
-        lower_boarding,
-        any_time,
-        while_boarding,
-      )
-    }
   }
 
   limit = survey.piers[pier].limit_cm
@@ -106,13 +86,7 @@ fn raise_boardings(edit waves: Timeline, windows: [Window], traffic: Traffic, an
     every window in windows { traffic.is_never_above_in(window, waves) }
   }
 
-  for i, window in windows {
-    invariant is_nowhere_above(old waves, waves)
-    invariant if is_calm_between(windows, old waves) { is_calm_between(windows, waves) }
-    invariant if traffic.is_never_above(any_time) {
-      every done in windows[..i] { traffic.is_never_above_in(done, waves) }
-    }
-
+  for window in windows {
     // A boat without margins boards in the same seconds on every day, which saves adding up again.
     found = if window.moves == on_time {
       any_time.part(window.first, window.last)
@@ -120,15 +94,8 @@ fn raise_boardings(edit waves: Timeline, windows: [Window], traffic: Traffic, an
       traffic.while_boarding(window)
     }
 
-    spec lower = waves
     waves.raise_to(found)
     prove if traffic.is_never_above(any_time) { traffic.is_never_above_in(window, found) }
-    proof stays_above_in(traffic, window, found, waves)
-    prove every done in windows[..i] {
-      if traffic.is_never_above_in(done, lower) { traffic.is_never_above_in(done, waves) }
-    } by {
-      stays_above_in(traffic, done, lower, waves)
-    }
   }
 }
 

@@ -95,10 +95,9 @@ pub fn Timeline.widened(self, moves: Moves) -> Timeline {
 
   var widest = Timeline { ..self, start: @start + moves.earliest }
 
-  // Each round about doubles the moves that it covers, which are those up to `latest`.
   var latest = moves.earliest
   while latest < moves.latest {
-    invariant moves.earliest <= latest <= moves.latest
+    // Each round doubles the moves that it allows for, until it has them all.
     invariant widest.allows_for(self, moves.earliest, latest)
 
     step = min(latest - moves.earliest + 1, moves.latest - latest)

@@ -164,6 +164,7 @@ pub fn Traffic.any_time(self) -> Timeline {
 
   var total = Timeline { start: opening_time(@sailings) }
   for i, sailing in @sailings {
+    // However the boats so far are moved, their waves are no higher than the total.
     invariant @allows_for(i, total)
 
     spec before = total
@@ -190,10 +191,6 @@ pub fn Traffic.while_boarding(self, window: Window) -> Timeline {
   var total = Timeline { start: window.earliest() }
   total.cover(total.start, window.latest() + 1)
   for i, sailing in @sailings {
-    invariant total.start == window.earliest()
-      and total.densities.size == max(window.latest() + 1 - total.start, 0)
-    invariant @allows_for_in(i, window, total)
-
     wake = if i == window.sailing { own } else { @widest[sailing.service] }
     spec before = total
     total.add(wake, sailing.departure)

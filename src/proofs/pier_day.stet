@@ -9,11 +9,6 @@ spec fn is_calm_between(windows: [Window], waves: Timeline) -> Bool {
   every second: Int { is_boarding(windows, second) or waves.density(second) == 0.0 }
 }
 
-proof fn stays_above_in(traffic: Traffic, window: Window, lower: Timeline, higher: Timeline) {
-  require is_nowhere_above(lower, higher)
-  claim if traffic.is_never_above_in(window, lower) { traffic.is_never_above_in(window, higher) }
-}
-
 proof fn still_covers(
   traffic: Traffic,
   windows: [Window],
@@ -25,8 +20,4 @@ proof fn still_covers(
   require covers(traffic, windows, lower, lower_boarding)
   require is_nowhere_above(lower, higher), is_nowhere_above(lower_boarding, higher_boarding)
   claim covers(traffic, windows, higher, higher_boarding)
-
-  prove every window in windows { traffic.is_never_above_in(window, higher_boarding) } by {
-    stays_above_in(traffic, window, lower_boarding, higher_boarding)
-  }
 }

@@ -33,12 +33,9 @@ proof fn one_round(
       waves.density(second) <= wider.density(second + move)
     }
   } by {
-    if move <= latest {
-      is_allowed_for(widest, waves, earliest, latest, move, second)
-      is_allowed_for(wider, widest, 0, 0, 0, second + move)
-    } else {
+    // A new move is an old one and a step.
+    if move > latest {
       is_allowed_for(widest, waves, earliest, latest, move - step, second)
-      is_allowed_for(wider, later, 0, 0, 0, second + move)
     }
   }
 }

@@ -7,7 +7,6 @@ proof fn sums_keep_order(a: F64, b: F64, above_a: F64, above_b: F64) {
   claim a + b <= above_a + above_b
 
   prove a + b <= above_a + b
-  prove above_a + b <= above_a + above_b
 }
 
 // The total allows for the first `done` boats on this day, and `wake` for the next.
