@@ -53,11 +53,20 @@ pub fn PierDay.new(survey: Survey, traces: [Trace], pier: Int) -> PierDay {
   start = opening_time(sailings)
   var any_time = Timeline { start }, while_boarding = Timeline { start }
   for stretch in 0..survey.piers[pier].stretches().size {
+    // The waves so far cover each stretch that's done.
+    invariant every done in 0..stretch {
+      Traffic(survey, traces, pier, done) returns _
+        and covers(Traffic(survey, traces, pier, done), boardings, any_time, while_boarding)
+    }
+
     traffic = Traffic(survey, traces, pier, stretch)
     waves = traffic.any_time()
-    any_time.raise_to(waves)
+    spec added = waves
     raise_boardings(edit while_boarding, boardings, traffic, waves)
-    proof still_covers(traffic, boardings, waves, while_boarding, any_time, while_boarding)
+
+    // Most piers have one stretch, whose waves needn't be copied.
+    if stretch == 0 { any_time = waves } else { any_time.raise_to(waves) }
+    proof still_covers(traffic, boardings, added, while_boarding, any_time, while_boarding)
   }
 
   limit = survey.piers[pier].limit_cm

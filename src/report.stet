@@ -1,4 +1,5 @@
 // The text that the commands print.
+import parallel
 import unicode
 import ./census { Census, closing_time }
 import ./effects { Effect, effects }
@@ -86,9 +87,13 @@ fn trips_table(survey: Survey, plan: Plan, simulation: Simulation) -> Text {
 }
 
 fn piers_table(survey: Survey, simulation: Simulation) -> Text {
+  peaks = parallel.filled_by(simulation.days.size, i => {
+    boarding_peak(survey, simulation.traces, i, simulation.days[i])
+  })
+
   var rows: List<List<Text>> = [["Pier", "Limit", "Boarding", "At", "Any time", "Verdict"]]
   for i, day in simulation.days {
-    peak = boarding_peak(survey, simulation.traces, i, day)
+    peak = peaks[i]
     rows.push([
       survey.piers[i].name,
       centimeters(day.limit.units),
