@@ -8,6 +8,7 @@ bring every pier under its limit, with the minutes that each adds to a trip.
     out/wakes simulate examples/canal.json
     out/wakes plan examples/canal.json --out out/plan.json
     out/wakes simulate examples/canal.json --plan out/plan.json
+    out/wakes simulate examples/canal.json --why Market
 
 The example's numbers are made up. Its plan begins:
 
@@ -30,9 +31,38 @@ times. Each service's total follows, and then each pier's waves and the count of
 | `--step METERS` | Zones and walls begin and end at multiples of this (50). Half the step takes about four times as long. Under 5 is refused, since shorter walls can pass here and do nothing in a real canal. A plan that's written by hand may have walls of any length. |
 
 It exits with 0 if every limit is met, 1 if one isn't or no plan was found, 2 for bad input, and 3 if
-output was lost. For 18 km, 27 piers and 300 trips, `simulate` takes 0.1 s and `plan` two or
-three minutes, on four cores, or about four with piers of 60 m. The search takes that long because a
-quicker one gave dearer plans.
+output was lost. For 18 km, 27 piers and 300 trips, `simulate` takes 0.1 s and `plan` two or three
+minutes, on four cores, or about four with piers of 60 m. Margins of two minutes each way add little
+to either. The search takes that long because a quicker one gave dearer plans.
+
+## Boats that run early or late
+
+A service may have margins, `early_s` and `late_s`. A *possible day* is the timetable with each
+departure moved, independently of every other, by any whole number of seconds within its service's
+margins, ends included. The whole trip moves, with its boardings and its wakes. So a boat never gains
+or loses time on the way, boats never hold each other up, and they may leave before 00:00.
+
+"Boarding" and "Any time" are exactly the highest waves of any possible day, with nothing added for
+safety. Verdicts, exit codes, "Calms most" and proposed plans all go by them. The minutes, and the
+count of packets with its time, are those of the on-time day. When any margin is above 0, the table of
+piers also has "On time", which is that day's "Boarding":
+
+    Highest waves, with boats early or late
+    Pier      Limit  On time  Boarding        At  Any time  Verdict
+    Market  55.0 cm  48.5 cm   64.5 cm  12:01:50   64.5 cm  OVER
+
+"At" is the second of the "Boarding" wave, on the day that has it. `simulate --why PIER` adds the
+boats that make that wave, with or without margins or `--plan`:
+
+    Boats behind the highest wave during boarding at Market
+    Service  Departure    Running    Alone
+    East      12:00:00  45 s late  47.0 cm
+    West      12:00:50    on time  44.2 cm
+
+The first is the boat that's boarding. The others follow in the survey's order: every boat whose wake
+can reach the pier's roughest stretch in that second, moved to where it adds most. On a tie, it has
+its smallest move, late before early. "Alone" is the height of that boat's wake by itself, there and
+then. A name that's no pier's is refused, with exit 2.
 
 ## The survey
 
@@ -45,7 +75,7 @@ meters along the middle of the canal, from its first section. Left and right are
 | `openings` | Optional. Mouths of side canals, where waves leave: `bank`, `from_m`, `to_m`. |
 | `piers` | `name`, `bank`, `from_m`, `to_m` and `limit_cm`. Waves are measured in the water up to `width_m` (4) from the wall. |
 | `boats` | `name`, and `wakes`: rows of `speed_kmh` and `height_cm` (crest to trough, near the boat), slowest first. |
-| `services` | `name`, `boat`, `direction` (`outbound` from the first section, or `inbound`), `speed_kmh`, `stops` (pier names), `boarding_s` at each, and `departures` (`HH:MM` or `HH:MM:SS`, up to `47:59:59`). Hours from 24 mean the next day, so write `24:05` for a boat that follows `23:55`. `00:05` is the start of the first day. |
+| `services` | `name`, `boat`, `direction` (`outbound` from the first section, or `inbound`), `speed_kmh`, `stops` (pier names), `boarding_s` at each, and `departures` (`HH:MM` or `HH:MM:SS`, up to `47:59:59`). Hours from 24 mean the next day, so write `24:05` for a boat that follows `23:55`. `00:05` is the start of the first day. Optional: `early_s` and `late_s` (0), in whole seconds from 0 to 1,800. |
 | `wall_reflection`, `absorber_reflection` | The part of a wave's energy that a plain wall (0.8) and an absorbing one (0.2) send back. |
 | `half_life_s` | The time in which a traveling wave loses half its energy (30). |
 | `wake_s` | How long one wake takes to run past a place (10). |
@@ -76,7 +106,7 @@ A pier can also look calmer than it is in these cases:
   for a few hundred meters. Both commands warn, on standard error, of each pier with any part less
   than 100 m from an end. That changes neither the report nor the exit code.
 - The sections beside it are slanted, since they're measured as drawn. Draw them square to the canal.
-- A boat runs early or late. Only the exact timetable is simulated.
+- A boat runs earlier or later than its margins allow, or loses time between piers.
 
 ## What's proved, and what isn't
 
@@ -92,30 +122,38 @@ Proved, for every input, and where each proof stops:
   no part of a trip is run at one. A speed inside the table always has a height, which lies between
   the measured ones on each side. That it's on the straight line between them is only tested.
 - **Boarding.** Every stop of every departure is judged, at any hour, from the second that the boat
-  arrives under the plan's slow zones to the second that it leaves. A pier passes exactly when none of
-  those seconds is over its limit. Working out the wave heights is only tested.
+  arrives under the plan's slow zones to the second that it leaves. With margins, so is every second
+  that it can be moved to. A pier passes exactly when the waves found for those seconds are all within
+  its limit. Working out the waves of one boat's wake is only tested.
+- **Margins.** On no possible day do the boats' wakes add up to more than a pier's "Any time" height,
+  or to more than its "Boarding" height while a boat stands there, even by rounding. That some day
+  reaches those heights is only tested. So are "On time", which of several equal waves "At" takes, and
+  what `--why` lists.
 - **Long piers.** A pier's stretches lie where "The model" says, and the pier's height is never below
   any of theirs. That it's no higher, and which water each stretch measures, are only tested.
 - **Minutes.** A trip takes as long as its meters and its stops do. A zone's delay is exactly the time
   that a trip would save without it, and a service's total is the time that it would save without them
   all. Those are in microseconds, and printing them as minutes is only tested.
-- **Files.** The piers, openings, reflections, `wake_s` and services that are read from the survey are
-  kept as they were read. A plan that's been read is refused exactly when it goes past the canal's end,
-  overlaps itself, blocks an opening or needs an unmeasured speed. A saved plan's file holds the plan
-  that was checked. Reading the JSON, the defaults, the outline and the half-life are only tested.
+- **Files.** The piers, openings, reflections, `wake_s`, services and margins that are read from the
+  survey are kept as they were read. A plan that's been read is refused exactly when it goes past the
+  canal's end, overlaps itself, blocks an opening or needs an unmeasured speed. A saved plan's file
+  holds the plan that was checked. Reading the JSON, the defaults, the outline and the half-life are
+  only tested.
 
 Checked on every run: before a plan is shown or saved, the whole timetable is simulated with it, and
-the waves at every stretch of a pier must be within its limit whenever a boat stands there. The plan
-must also keep to `--max-wall`, and pass the checks that `simulate --plan` makes. It's proved that
-none of this can be skipped. That the search finds a plan at all is only tested. It finds one if a
-single measured speed everywhere, or no slowing, would do, either with no walls or with every wall
-lined within `--max-wall`. Beyond that it's greedy, so it may miss a cheaper plan, or find none where
-one exists.
+the waves at every stretch of a pier must be within its limit whenever a boat stands there, on every
+possible day. The plan must also keep to `--max-wall`, and pass the checks that `simulate --plan`
+makes. It's proved that none of this can be skipped. That the search finds a plan at all is only
+tested. With or without margins, it finds one if a single measured speed everywhere, or no slowing,
+would do, either with no walls or with every wall lined within `--max-wall`. Beyond that it's greedy,
+so it may miss a cheaper plan, or find none where one exists.
 
 Only tested: the wave physics, the report and its exit code, the warnings, which `--out` is refused,
 that `simulate` runs the plan that it's given, that moving every departure by the same time changes no
 height, verdict or count, and that a run ends without a crash. The heights in every second, the
 boardings and the count of packets are compared with a separate model, on made-up and random canals
 with bends, changes of depth, openings, and long and short piers on both banks. That model also judges
-the plans that are proposed for random surveys. It follows the same theory as the program, and neither
-has been compared with a real canal.
+the plans that are proposed for random surveys, and the days that `--why` lists. For up to three boats
+with made-up wakes and margins of a few seconds, the heights, "At" and `--why` are compared with
+trying every possible day. The model follows the same theory as the program, and neither has been
+compared with a real canal.
