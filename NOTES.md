@@ -1,7 +1,11 @@
 # Notes
 
 ## Open questions
-None.
+- What should `--join` do when the joined plan would put a pier over its limit? The ticket doesn't say,
+  and it's common: a longer zone changes which boats meet, and a slower boat can make a higher wake.
+  It happens to the example with margins of two minutes and `--join 50`. Rule 4 comes first, so the
+  joins that would break it are left out, with a warning for each, and the exit code is 0. Would you
+  rather have the search add measures until every join holds, or have the run fail?
 
 ## Rules that must always hold
 1. Every packet is counted once: as traveling, faded or gone from the canal.
@@ -18,6 +22,10 @@ None.
    gives exactly the "Boarding" height.
 9. Without margins or `--why`, every report and plan is as it was before they were added, and no
    slower.
+10. Joining slow zones never raises or lifts the limit at any meter, and never adds, moves or removes a
+    wall. Rule 4 holds for a joined plan too.
+11. The plan that's saved is the plan that's shown.
+12. Without `--join`, every plan and report is as it was before that was added, and no slower.
 
 ## Other rules
 - Both ends of the canal are open. Every trip runs its whole length, along the middle, and its
@@ -42,6 +50,9 @@ None.
   slows. A plan that's written by hand may use any speed within the tables.
 - A plan's zones can't overlap, nor can its walls, and a wall can't cover an opening. A panel beside
   an opening or the canal's end stops there, whatever `--step` is, so it can be shorter than 5 m.
+- If making all of `--join`'s joins at once meets every limit, they're all made. Otherwise they're tried
+  one at a time from the canal's first section, and each is kept if the whole plan then meets every
+  limit. Those that were left out are tried again, until no more can be made.
 - When no plan is found, the piers' waves at the search's end are shown, but not its measures, and the
   `--out` file is left as it was. `--out` can't be the survey.
 - An `--out` that ends in a slash counts as a folder. One that can't even be looked up, such as a loop
