@@ -32,3 +32,27 @@ pub spec fn zones_fit(zones: [SlowZone], length: Int) -> Bool {
 }
 
 pub fn Plan.wall_length(self) -> Int { @absorbing_walls.sum(wall => wall.span().size()) }
+
+// Whether the gap to a zone that's further along the canal is at most this long.
+pub fn SlowZone.is_within(self, gap: Meters, next: SlowZone) -> Bool { next.from_m - @to_m <= gap }
+
+// One zone for both and for the gap between them, at the lower limit.
+fn SlowZone.joined(self, other: SlowZone) -> SlowZone {
+  span = @span().joined(other.span())
+  SlowZone { from_m: span.from, to_m: span.to, speed_kmh: min(@speed_kmh, other.speed_kmh) }
+}
+
+// Goes through the zones, which are in the canal's order, and joins each to the one before it if
+// they're at most `gap` apart.
+pub fn Plan.joined(self, gap: Meters) -> Plan {
+  var zones = List<SlowZone>()
+  for zone in @slow_zones {
+    if edit zones.last() is some(last) and last.is_within(gap, zone) {
+      last = last.joined(zone)
+    } else {
+      zones.push(zone)
+    }
+  }
+
+  Plan { ..self, slow_zones: zones }
+}
