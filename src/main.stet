@@ -28,6 +28,7 @@ data PlanOptions {
   // the wall that's worth a minute a trip
   wall_per_minute: Length = planner.default_wall_per_minute,
   step: Step = planner.default_step,  // begin and end zones and walls at multiples of this
+  join: Meters?,  // join slow zones that are at most this far apart, if the piers' limits allow
 }
 
 Command is cli.Cli
@@ -37,7 +38,8 @@ PlanOptions is cli.Cli {
   out as "--out PLAN",
   max_wall as "--max-wall METERS",
   wall_per_minute as "--wall-per-minute METERS",
-  step as "--step METERS"
+  step as "--step METERS",
+  join as "--join METERS"
 }
 
 // Only a plan that the planner has checked is ever saved or shown as a proposal.
@@ -76,6 +78,16 @@ fn warn_of_ends(survey: Survey) {
     if not pier.is_near_an_end(survey.canal) { continue }
     warning = "{pier.name} is less than {end_margin_meters} m from an end of the survey, "
       + "so its waves may be shown too low"
+    Log.line("wakes: warning: {system.unquoted_line(warning)}")
+  }
+}
+
+fn warn_of_unjoined(plan: Plan, gap: Meters) {
+  for i in 1..plan.slow_zones.size {
+    (first, second) = (plan.slow_zones[i - 1], plan.slow_zones[i])
+    if not first.is_within(gap, second) { continue }
+    warning = "the slow zones from {first.from_m} to {first.to_m} m and from {second.from_m} to "
+      + "{second.to_m} m aren't joined, since that would put a pier over its limit"
     Log.line("wakes: warning: {system.unquoted_line(warning)}")
   }
 }
@@ -127,6 +139,7 @@ fn run_plan(survey_file: cli.File, options: PlanOptions) -> u8 {
     step: options.step,
     max_wall: options.max_wall,
     wall_per_minute: options.wall_per_minute,
+    join: options.join,
   }
 
   plan = propose(survey, preferences) catch e {
@@ -134,6 +147,7 @@ fn run_plan(survey_file: cli.File, options: PlanOptions) -> u8 {
     return 1
   }
 
+  if options.join is some(gap) { warn_of_unjoined(plan, gap) }
   if options.out is some(out) {
     save_plan(out.path(), plan) catch not_saved {
       print_plan(survey, plan) catch not_shown { _ = report_failure(not_shown) }

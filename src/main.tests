@@ -621,6 +621,237 @@ test "whatever fails, the saved plan is the old one or the new one" with scenari
   })
 }
 
+// A straight canal of 600 m, where a boat in each direction stops at two piers.
+fn two_piers(
+  market_cm: F64,
+  temple_from: Int,
+  temple_cm: F64,
+  west_leaves: Text,
+) -> written.Survey {
+  var survey = crossing(140, 160, market_cm, west_leaves)
+  survey.piers.push(written.Pier {
+    ..temple,
+    from_m: temple_from,
+    to_m: temple_from + 20,
+    limit_cm: temple_cm,
+  })
+
+  survey.boats[0].wakes.insert(1, written.Row { speed_kmh: 11.0, height_cm: 12.0 })
+  survey.services[0].stops = ["Market", "Temple"]
+  survey.services[1].stops = ["Temple", "Market"]
+  for edit service in survey.services { service.boarding_s = 30 }
+  survey
+}
+
+test "--join 0 leaves zones apart that don't touch" with scenarios {
+  with_tool(() => {
+    write_file("two.json", json.encode(two_piers(20.0, 390, 25.0, "12:10")))
+    expect run_command("plan two.json --max-wall 0 --join 0") == CommandResult {
+      stdout: """
+        Measure           From     To  Minutes added  Calms most
+        Slow to 11 km/h   50 m  250 m           0.49  Market, 48.5 cm to 17.8 cm
+        Slow to 11 km/h  300 m  500 m           0.49  Temple, 48.3 cm to 18.8 cm
+
+        The plan has 0 m of absorbing wall.
+
+        Service  Minutes added  Minutes in all
+        East              0.98            3.78
+        West              0.98            3.78
+
+        Highest waves
+        Pier      Limit  Boarding        At  Any time  Verdict
+        Market  20.0 cm   17.8 cm  12:00:54   17.8 cm  ok
+        Temple  25.0 cm   18.8 cm  12:11:03   18.8 cm  ok
+
+        2,400 packets were released. When the last boat left, at 12:13:46,
+        968 were traveling, 900 had faded and 532 were gone from the canal.
+
+        Every pier meets its limit during boarding.
+
+        """,
+    }
+  })
+}
+
+test "--join shows and saves the joined plan" with scenarios {
+  with_tool(() => {
+    write_file("two.json", json.encode(two_piers(20.0, 390, 25.0, "12:10")))
+    expect run_command("plan two.json --max-wall 0 --join 50 --out plan.json") == CommandResult {
+      stdout: """
+        Measure          From     To  Minutes added  Calms most
+        Slow to 11 km/h  50 m  500 m           1.10  Market, 48.5 cm to 17.8 cm
+
+        The plan has 0 m of absorbing wall.
+
+        Service  Minutes added  Minutes in all
+        East              1.10            3.90
+        West              1.10            3.90
+
+        Highest waves
+        Pier      Limit  Boarding        At  Any time  Verdict
+        Market  20.0 cm   17.8 cm  12:00:54   17.8 cm  ok
+        Temple  25.0 cm   18.8 cm  12:11:03   18.8 cm  ok
+
+        2,400 packets were released. When the last boat left, at 12:13:54,
+        1,000 were traveling, 942 had faded and 458 were gone from the canal.
+
+        Every pier meets its limit during boarding.
+
+        """,
+    }
+
+    expect run_command("simulate two.json --plan plan.json") == CommandResult {
+      stdout: """
+        Highest waves
+        Pier      Limit  Boarding        At  Any time  Verdict
+        Market  20.0 cm   17.8 cm  12:00:54   17.8 cm  ok
+        Temple  25.0 cm   18.8 cm  12:11:03   18.8 cm  ok
+
+        2,400 packets were released. When the last boat left, at 12:13:54,
+        1,000 were traveling, 942 had faded and 458 were gone from the canal.
+
+        Every pier meets its limit during boarding.
+
+        """,
+    }
+  })
+}
+
+test "--join joins across a gap of just its length, with walls and margins" with scenarios {
+  var survey = two_piers(25.0, 440, 12.0, "12:01")
+  for edit service in survey.services { service = Service { ..service, early_s: 60, late_s: 60 } }
+  with_tool(() => {
+    write_file("two.json", json.encode(survey))
+    expect run_command("plan two.json --join 199") == CommandResult {
+      stdout: """
+        Measure                      From     To  Minutes added  Calms most
+        Slow to 8 km/h              400 m  500 m           0.45  Temple, 48.9 cm to 11.1 cm
+        Slow to 14 km/h             100 m  200 m           0.13  Market, 39.1 cm to 23.2 cm
+        Absorbing wall, left bank   400 m  500 m           0.00  Temple, 22.1 cm to 11.1 cm
+        Absorbing wall, left bank    50 m  250 m           0.00  Market, 34.1 cm to 23.2 cm
+        Absorbing wall, right bank  400 m  500 m           0.00  Temple, 16.9 cm to 11.1 cm
+
+        The plan has 400 m of absorbing wall.
+
+        Service  Minutes added  Minutes in all
+        East              0.58            3.38
+        West              0.58            3.38
+
+        Highest waves, with boats early or late
+        Pier      Limit  On time  Boarding        At  Any time  Verdict
+        Market  25.0 cm  23.2 cm   23.2 cm  12:00:41   23.2 cm  ok
+        Temple  12.0 cm   8.0 cm   11.1 cm  12:02:16   11.1 cm  ok
+
+        2,400 packets were released. When the last boat left, at 12:04:22,
+        731 were traveling, 1,471 had faded and 198 were gone from the canal.
+
+        Every pier meets its limit during boarding.
+
+        """,
+    }
+
+    expect run_command("plan two.json --join 200") == CommandResult {
+      stdout: """
+        Measure                      From     To  Minutes added  Calms most
+        Slow to 8 km/h              100 m  500 m           1.80  Temple, 48.9 cm to 9.4 cm
+        Absorbing wall, left bank    50 m  250 m           0.00  Market, 23.9 cm to 9.8 cm
+        Absorbing wall, left bank   400 m  500 m           0.00  Temple, 16.7 cm to 9.4 cm
+        Absorbing wall, right bank  400 m  500 m           0.00  Temple, 13.2 cm to 9.4 cm
+
+        The plan has 400 m of absorbing wall.
+
+        Service  Minutes added  Minutes in all
+        East              1.80            4.60
+        West              1.80            4.60
+
+        Highest waves, with boats early or late
+        Pier      Limit  On time  Boarding        At  Any time  Verdict
+        Market  25.0 cm   9.8 cm    9.8 cm  12:00:45    9.8 cm  ok
+        Temple  12.0 cm   8.0 cm    9.4 cm  12:02:45    9.4 cm  ok
+
+        2,400 packets were released. When the last boat left, at 12:05:36,
+        1,076 were traveling, 1,126 had faded and 198 were gone from the canal.
+
+        Every pier meets its limit during boarding.
+
+        """,
+    }
+  })
+}
+
+test "--join changes nothing when no measures are needed" with scenarios {
+  with_tool(() => {
+    write_file("two.json", json.encode(two_piers(90.0, 390, 90.0, "12:10")))
+    expect run_command("plan two.json --join 1000000") == CommandResult {
+      stdout: """
+        No slow zones or absorbing walls are needed.
+
+        Highest waves
+        Pier      Limit  Boarding        At  Any time  Verdict
+        Market  90.0 cm   48.5 cm  12:00:37   48.5 cm  ok
+        Temple  90.0 cm   48.3 cm  12:10:46   48.3 cm  ok
+
+        2,400 packets were released. When the last boat left, at 12:12:48,
+        1,038 were traveling, 702 had faded and 660 were gone from the canal.
+
+        Every pier meets its limit during boarding.
+
+        """,
+    }
+  })
+}
+
+test "--join changes nothing when no plan is found" with scenarios {
+  with_tool(() => {
+    write_file("two.json", json.encode(two_piers(1.0, 390, 25.0, "12:10")))
+    expect run_command("plan two.json --max-wall 0 --join 100") == CommandResult {
+      exit_code: 1,
+      stdout: """
+        No plan was found that meets every limit. This is where the search ended.
+
+        Highest waves
+        Pier      Limit  Boarding        At  Any time  Verdict
+        Market   1.0 cm    5.6 cm  12:01:23    5.6 cm  OVER
+        Temple  25.0 cm   13.7 cm  12:11:03   13.7 cm  ok
+
+        """,
+    }
+  })
+}
+
+fn join_warning(first: Str, second: Str) -> Text {
+  "wakes: warning: the slow zones from {first} m and from {second} m aren't joined, since that "
+    + "would put a pier over its limit\n"
+}
+
+test "a join that would put a pier over its limit is left out, with a warning" with scenarios {
+  with_tool(() => {
+    write_file("two.json", json.encode(two_piers(40.0, 390, 35.0, "12:02")))
+    write_file("joined.json", `{"slow_zones": [{"from_m": 100, "to_m": 450, "speed_kmh": 14}]}`)
+    expect run_command("simulate two.json --plan joined.json").exit_code == 1
+
+    usual = run_command("plan two.json --max-wall 0 --out usual.json")
+    expect run_command("plan two.json --max-wall 0 --join 150 --out plan.json")
+      == CommandResult { stdout: usual.stdout, stderr: join_warning("100 to 200", "350 to 450") }
+    expect read_file("plan.json") == read_file("usual.json")
+  })
+}
+
+test "a --join that isn't whole meters from 0 to 1,000,000 is refused" with scenarios {
+  with_tool(() => {
+    result = run_command("plan canal.json --join {each("1000001", "-1", "1.5", "1e3", "far", "")}")
+    expect result.exit_code == 2 and result.stdout == "" and result.stderr.contains("--join")
+  })
+}
+
+test "only plan takes --join" with scenarios {
+  with_tool(() => {
+    expect run_command("plan --help").stdout.contains("--join METERS")
+    result = run_command("simulate canal.json --join 0")
+    expect result.exit_code == 2 and result.stdout == "" and result.stderr.contains("--join")
+  })
+}
+
 test "a drawn survey's plan can be carried out, calms every boarding and shows its true minutes" (
   seed: u64,
 ) with scenarios {

@@ -33,6 +33,9 @@ pub data Preferences {
 
   // The length of wall that's worth building to save a minute on the average trip.
   wall_per_minute: Length = default_wall_per_minute,
+
+  // The longest gap across which slow zones are joined.
+  join: Meters? = none,
 }
 
 // `closest` is where the search ended, and doesn't meet the limits.
@@ -56,7 +59,7 @@ pub fn propose(survey: Survey, preferences: Preferences) -> Plan {
   claim if succeeds and preferences.max_wall is some(most) { result.wall_length() <= most }
 
   search = Search { survey, preferences, limits: usable_limits(survey) }
-  plan = search.best_layout().plan()
+  plan = search.joined(search.best_layout().plan())
   survey.check_plan(plan) catch _ { panic("a layout only makes plans that its survey accepts") }
   if not search.can_build(plan) { panic("the search only adds walls that can be built") }
   simulation = simulate(survey, plan)
@@ -115,7 +118,17 @@ fn Search.best_layout(self) -> Layout {
   first
 }
 
-fn Search.works(self, layout: Layout) -> Bool { simulate(@survey, layout.plan()).meets_limits() }
+// Joins the zones that lie close together, unless that puts a pier over its limit. It can, since a
+// longer zone changes which boats meet, and a slower boat may make a higher wake.
+fn Search.joined(self, take plan: Plan) -> Plan {
+  gap = @preferences.join else return plan
+  if not @is_calm(plan) { return plan }
+  all = plan.joined(gap)
+  if @is_calm(all) { all } else { plan }
+}
+
+fn Search.works(self, layout: Layout) -> Bool { @is_calm(layout.plan()) }
+fn Search.is_calm(self, plan: Plan) -> Bool { simulate(@survey, plan).meets_limits() }
 
 fn Search.can_build(self, plan: Plan) -> Bool {
   most = @preferences.max_wall else return true
