@@ -837,6 +837,43 @@ test "a join that would put a pier over its limit is left out, with a warning" w
   })
 }
 
+fn saved_plan(path: Str) -> written.Plan {
+  json.decode_strict<written.Plan>(read_file(path) else panic("it was saved"))
+}
+
+fn saved_zones(path: Str) -> Text {
+  saved_plan(path).slow_zones
+    .map(zone => "{zone.from_m}-{zone.to_m} at {zone.speed_kmh}")
+    .join(", ")
+}
+
+test "joins are all made if they're calm together, though none is calm alone" with scenarios {
+  with_tool(() => {
+    write_file("two.json", json.encode(two_piers(15.0, 340, 16.0, "12:01:05")))
+    _ = run_command("plan two.json --max-wall 0 --out usual.json")
+    expect saved_zones("usual.json") == "0-50 at 14, 50-450 at 11, 450-500 at 14"
+    expect run_command("plan two.json --max-wall 0 --join 0 --out plan.json").stderr == ""
+    expect saved_zones("plan.json") == "0-500 at 11"
+  })
+}
+
+// The first join here is only calm after the last two.
+test "when joins aren't calm together, as many are made as can be, one by one" with scenarios {
+  with_tool(() => {
+    write_file("two.json", json.encode(two_piers(20.0, 390, 22.0, "12:01:30")))
+    _ = run_command("plan two.json --max-wall 0 --out usual.json")
+    expect saved_zones("usual.json")
+      == "50-100 at 14, 100-200 at 11, 200-250 at 14, 300-350 at 14, 350-500 at 11, 500-550 at 14"
+
+    proposed = run_command("plan two.json --max-wall 0 --join 0 --out plan.json")
+    expect saved_zones("plan.json") == "50-200 at 11, 200-250 at 14, 300-550 at 11"
+    expect proposed.exit_code == 0 and proposed.stderr == join_warning("50 to 200", "200 to 250")
+
+    replayed = run_command("simulate two.json --plan plan.json")
+    expect replayed.exit_code == 0 and proposed.stdout.ends_with(replayed.stdout)
+  })
+}
+
 test "a --join that isn't whole meters from 0 to 1,000,000 is refused" with scenarios {
   with_tool(() => {
     result = run_command("plan canal.json --join {each("1000001", "-1", "1.5", "1e3", "far", "")}")

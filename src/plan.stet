@@ -56,3 +56,12 @@ pub fn Plan.joined(self, gap: Meters) -> Plan {
 
   Plan { ..self, slow_zones: zones }
 }
+
+// Joins just one zone to the one before it.
+pub fn Plan.joined_at(take self, zone: Int) -> Plan {
+  require 0 < zone < @slow_zones.size
+
+  @slow_zones[zone - 1] = @slow_zones[zone - 1].joined(@slow_zones[zone])
+  _ = @slow_zones.remove(zone)
+  self
+}

@@ -18,6 +18,12 @@ test "a gap of 0 joins just the zones that touch, and a joined zone is joined in
   expect plan.joined(0) == Plan { slow_zones: [zone(0, 200, 11), zone(201, 300, 8)] }
 }
 
+test "one zone can be joined to the one before it, and the rest left alone" {
+  plan = Plan { slow_zones: [zone(0, 50, 17), zone(50, 100, 11), zone(150, 200, 14)] }
+  expect plan.joined_at(1) == Plan { slow_zones: [zone(0, 100, 11), zone(150, 200, 14)] }
+  expect plan.joined_at(2) == Plan { slow_zones: [zone(0, 50, 17), zone(50, 200, 11)] }
+}
+
 expect Plan {}.joined(1_000_000) == Plan {}
 
 test "joined zones are the runs of zones with short gaps, and the walls stay" (seed: u64) {

@@ -124,7 +124,25 @@ fn Search.joined(self, take plan: Plan) -> Plan {
   gap = @preferences.join else return plan
   if not @is_calm(plan) { return plan }
   all = plan.joined(gap)
-  if @is_calm(all) { all } else { plan }
+  if @is_calm(all) { all } else { @joined_one_by_one(plan, gap) }
+}
+
+// Makes each join that keeps the plan calm, until none is left. One join can make another safe.
+fn Search.joined_one_by_one(self, take plan: Plan, gap: Meters) -> Plan {
+  loop {
+    count = plan.slow_zones.size
+    var next = 1
+    while next < plan.slow_zones.size {
+      tried = (copy plan).joined_at(next)
+      if plan.slow_zones[next - 1].is_within(gap, plan.slow_zones[next]) and @is_calm(tried) {
+        plan = tried
+      } else {
+        next += 1
+      }
+    }
+
+    if plan.slow_zones.size == count { return plan }
+  }
 }
 
 fn Search.works(self, layout: Layout) -> Bool { @is_calm(layout.plan()) }
