@@ -874,6 +874,79 @@ test "when joins aren't calm together, as many are made as can be, one by one" w
   })
 }
 
+test "a drawn --join is calm, eases nothing, and leaves out only what it has to" (seed: u64)
+    with scenarios {
+  var rng = random.new(seed)
+  (market_cm, temple_cm) = (F64(14 + rng.below(20)), F64(14 + rng.below(20)))
+  var survey = two_piers(market_cm, 290 + rng.below(150), temple_cm, "12:01:{10 + rng.below(50)}")
+  survey.half_life_s = 10.0
+  survey.services[0].late_s = [0, 0, 5, 60][rng.below(4)]
+  options = "--step {50 + rng.below(30)} --max-wall {[0, 0, 100][rng.below(3)]}"
+  gap = [0, rng.below(300), 1_000_000][rng.below(3)]
+  with_tool(() => {
+    write_file("two.json", json.encode(survey))
+    expect run_command("plan two.json {options} --out usual.json").exit_code == 0
+    proposed = run_command("plan two.json {options} --join {gap} --out plan.json")
+    replayed = run_command("simulate two.json --plan plan.json")
+    expect proposed.exit_code == 0 and proposed.stdout.ends_with(replayed.stdout)
+
+    (usual, plan) = (saved_plan("usual.json"), saved_plan("plan.json"))
+    expect_calm(survey, plan)
+    expect_minutes(survey, plan, proposed.stdout)
+    expect plan.absorbing_walls == usual.absorbing_walls
+    for meter in 0..600 { expect limit_at(plan, meter) <= limit_at(usual, meter) }
+
+    // Wherever the piers allow it, the plan is the one that joining them all gives.
+    all = joined_where(usual, (first, second) => second.from_m - first.to_m <= gap)
+    expect (plan == all) == passes(all)
+
+    // Otherwise it has some of those joins, and each of the others is rough and is warned of.
+    expect plan == joined_where(usual, (first, second) => {
+      second.from_m - first.to_m <= gap
+        and not plan.slow_zones.any(zone => zone.from_m == second.from_m)
+    })
+
+    var warnings = ""
+    for i in 1..plan.slow_zones.size {
+      (first, second) = (plan.slow_zones[i - 1], plan.slow_zones[i])
+      if second.from_m - first.to_m > gap { continue }
+      expect not passes(joined_where(plan, (_, zone) => zone == second))
+      warnings.add(
+        join_warning("{first.from_m} to {first.to_m}", "{second.from_m} to {second.to_m}")
+      )
+    }
+
+    expect proposed.stderr == warnings
+  })
+}
+
+fn passes(plan: written.Plan) -> Bool {
+  write_file("tried.json", json.encode(plan))
+  run_command("simulate two.json --plan tried.json").exit_code == 0
+}
+
+fn limit_at(plan: written.Plan, meter: Int) -> F64 {
+  plan.slow_zones.first_where(zone => zone.from_m <= meter < zone.to_m)?.speed_kmh
+    else F64.infinity()
+}
+
+fn joined_where(plan: written.Plan, is_joined: fn(Zone, Zone) -> Bool) -> written.Plan {
+  var zones = List<Zone>()
+  for zone in plan.slow_zones {
+    if zones.last() is some(last) and is_joined(last, zone) {
+      zones[zones.size - 1] = Zone {
+        from_m: last.from_m,
+        to_m: zone.to_m,
+        speed_kmh: min(last.speed_kmh, zone.speed_kmh),
+      }
+    } else {
+      zones.push(zone)
+    }
+  }
+
+  written.Plan { ..plan, slow_zones: zones }
+}
+
 test "a --join that isn't whole meters from 0 to 1,000,000 is refused" with scenarios {
   with_tool(() => {
     result = run_command("plan canal.json --join {each("1000001", "-1", "1.5", "1e3", "far", "")}")
@@ -920,7 +993,7 @@ test "a drawn survey's plan can be carried out, calms every boarding and shows i
     expect proposed.exit_code == 0 and replayed.exit_code == 0
     expect proposed.stdout.ends_with(replayed.stdout)
 
-    plan = json.decode_strict<written.Plan>(read_file("plan.json") else panic("it was saved"))
+    plan = saved_plan("plan.json")
     expect plan.absorbing_walls.sum(wall => wall.to_m - wall.from_m) <= max_wall
     expect_calm(survey, plan)
     expect_minutes(survey, plan, proposed.stdout)
@@ -977,7 +1050,7 @@ test "a plan for boats that run early or late calms their worst day, and others"
     }
 
     expect proposed.exit_code == 0
-    plan = json.decode_strict<written.Plan>(read_file("plan.json") else panic("it was saved"))
+    plan = saved_plan("plan.json")
     expect_minutes(survey, plan, proposed.stdout)
     expect_calm(drawn.possible_day(edit rng, survey), plan)
     for pier in survey.piers {
