@@ -44,11 +44,11 @@ PlanOptions is cli.Cli {
 
 // Only a plan that the planner has checked is ever saved or shown as a proposal.
 claim before save_plan(_, saved) {
-  any propose(_, _) returned proposed { proposed == saved }
+  any propose(_, _, _) returned proposed { proposed == saved }
 }
 
 claim before report.plan_report(_, shown) {
-  any propose(_, _) returned proposed { proposed == shown }
+  any propose(_, _, _) returned proposed { proposed == shown }
 }
 
 claim never uses io.save except [save_plan]
@@ -119,13 +119,13 @@ fn pier_named(survey: Survey, name: Str) -> Int {
 
 fn run_plan(survey_file: cli.File, options: PlanOptions) -> u8 {
   // The plan is held to the wall that the operator allowed.
-  claim before propose(_, asked) { asked.max_wall == options.max_wall }
+  claim before propose(_, asked, _) { asked.max_wall == options.max_wall }
 
   // A plan that was found is always shown, whatever else fails.
-  claim after propose(_, _) returned found { print_plan(plan: found) called }
+  claim after propose(_, _, _) returned found { print_plan(plan: found) called }
 
   // The operator doesn't wait through a search to hear of a bad --out, or for the warnings.
-  claim before propose(_, _) {
+  claim before propose(_, _, _) {
     (options.out is none or check_out returned _) and warn_of_ends called
   }
 
@@ -139,10 +139,9 @@ fn run_plan(survey_file: cli.File, options: PlanOptions) -> u8 {
     step: options.step,
     max_wall: options.max_wall,
     wall_per_minute: options.wall_per_minute,
-    join: options.join,
   }
 
-  plan = propose(survey, preferences) catch e {
+  plan = propose(survey, preferences, options.join) catch e {
     print(report.no_plan_report(survey, e.closest))
     return 1
   }

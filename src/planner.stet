@@ -33,9 +33,6 @@ pub data Preferences {
 
   // The length of wall that's worth building to save a minute on the average trip.
   wall_per_minute: Length = default_wall_per_minute,
-
-  // The longest gap across which slow zones are joined.
-  join: Meters? = none,
 }
 
 // `closest` is where the search ended, and doesn't meet the limits.
@@ -43,7 +40,8 @@ pub data NoPlan { closest: Plan }
 
 data Search { survey: read Survey, preferences: Preferences, limits: List<Speed> }
 
-pub fn propose(survey: Survey, preferences: Preferences) -> Plan {
+// `join` is the longest gap across which the plan's slow zones are joined, once it's been found.
+pub fn propose(survey: Survey, preferences: Preferences, join: Meters? = none) -> Plan {
   // No wave is over any pier's limit in any second of boarding, with the plan's own delays.
   claim if succeeds {
     every day in simulate(survey, result).days { is_safe(day) }
@@ -59,7 +57,8 @@ pub fn propose(survey: Survey, preferences: Preferences) -> Plan {
   claim if succeeds and preferences.max_wall is some(most) { result.wall_length() <= most }
 
   search = Search { survey, preferences, limits: usable_limits(survey) }
-  plan = search.joined(search.best_layout().plan())
+  found = search.best_layout().plan()
+  plan = if join is some(gap) { search.joined(found, gap) } else { found }
   survey.check_plan(plan) catch _ { panic("a layout only makes plans that its survey accepts") }
   if not search.can_build(plan) { panic("the search only adds walls that can be built") }
   simulation = simulate(survey, plan)
@@ -120,8 +119,7 @@ fn Search.best_layout(self) -> Layout {
 
 // Joins the zones that lie close together, unless that puts a pier over its limit. It can, since a
 // longer zone changes which boats meet, and a slower boat may make a higher wake.
-fn Search.joined(self, take plan: Plan) -> Plan {
-  gap = @preferences.join else return plan
+fn Search.joined(self, take plan: Plan, gap: Meters) -> Plan {
   if not @is_calm(plan) { return plan }
   all = plan.joined(gap)
   if @is_calm(all) { all } else { @joined_one_by_one(plan, gap) }

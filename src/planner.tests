@@ -153,11 +153,11 @@ test "such a plan is also found when boats run early or late" (seed: u64) {
 }
 
 test "a search that found no plan isn't joined, even where that would be calm" {
-  search = search_of(small(), Preferences { join: 1000 })
+  search = search_of(small(), Preferences {})
   ends = Layout(small(), 10)
     .changed(:slow(Span { from: 0, to: 10 }, 8))
     .changed(:slow(Span { from: 300, to: 301 }, 8))
     .plan()
   expect not search.is_calm(ends) and search.is_calm(ends.joined(1000))
-  expect search.joined(ends) == ends
+  expect search.joined(ends, 1000) == ends
 }
