@@ -118,8 +118,13 @@ fn pier_named(survey: Survey, name: Str) -> Int {
 }
 
 fn run_plan(survey_file: cli.File, options: PlanOptions) -> u8 {
-  // The plan is held to the wall that the operator allowed.
-  claim before propose(_, asked, _) { asked.max_wall == options.max_wall }
+  // The plan is held to the wall that the operator allowed, and only joined as they asked.
+  claim before propose(_, asked, join) {
+    asked.max_wall == options.max_wall and join == options.join
+  }
+
+  // Only one plan is proposed, so the one that's saved is the one that's shown.
+  claim propose.calls.size <= 1
 
   // A plan that was found is always shown, whatever else fails.
   claim after propose(_, _, _) returned found { print_plan(plan: found) called }

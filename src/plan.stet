@@ -33,6 +33,19 @@ pub spec fn zones_fit(zones: [SlowZone], length: Int) -> Bool {
 
 pub fn Plan.wall_length(self) -> Int { @absorbing_walls.sum(wall => wall.span().size()) }
 
+// The plan has just the other's walls, and a limit that's no higher wherever the other has one.
+pub spec fn Plan.is_as_strict_as(self, other: Plan) -> Bool {
+  @absorbing_walls == other.absorbing_walls
+    and every zone in other.slow_zones { is_enforced(@slow_zones, zone) }
+}
+
+// One of the zones covers all of this one, at a limit that's no higher.
+spec fn is_enforced(zones: [SlowZone], zone: SlowZone) -> Bool {
+  any cover in zones {
+    cover.from_m <= zone.from_m and zone.to_m <= cover.to_m and cover.speed_kmh <= zone.speed_kmh
+  }
+}
+
 // Whether the gap to a zone that's further along the canal is at most this long.
 pub fn SlowZone.is_within(self, gap: Meters, next: SlowZone) -> Bool { next.from_m - @to_m <= gap }
 
@@ -45,8 +58,12 @@ fn SlowZone.joined(self, other: SlowZone) -> SlowZone {
 // Goes through the zones, which are in the canal's order, and joins each to the one before it if
 // they're at most `gap` apart.
 pub fn Plan.joined(self, gap: Meters) -> Plan {
+  claim result.is_as_strict_as(self)
+
   var zones = List<SlowZone>()
-  for zone in @slow_zones {
+  for i, zone in @slow_zones {
+    invariant every done in @slow_zones[..i] { is_enforced(zones, done) }
+
     if edit zones.last() is some(last) and last.is_within(gap, zone) {
       last = last.joined(zone)
     } else {
@@ -60,6 +77,7 @@ pub fn Plan.joined(self, gap: Meters) -> Plan {
 // Joins just one zone to the one before it.
 pub fn Plan.joined_at(take self, zone: Int) -> Plan {
   require 0 < zone < @slow_zones.size
+  claim result.is_as_strict_as(old self)
 
   @slow_zones[zone - 1] = @slow_zones[zone - 1].joined(@slow_zones[zone])
   _ = @slow_zones.remove(zone)

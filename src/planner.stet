@@ -67,6 +67,14 @@ pub fn propose(survey: Survey, preferences: Preferences, join: Meters? = none) -
   plan
 }
 
+// Joining never raises or lifts a limit of the plan that's proposed without it, or changes a wall.
+pub proof fn joining_eases_nothing(survey: Survey, preferences: Preferences, gap: Meters) {
+  claim if propose(survey, preferences) returns usual
+      and propose(survey, preferences, gap) returns joined {
+    joined.is_as_strict_as(usual)
+  }
+}
+
 // Whenever a timetabled boat stands at one of its piers, on any possible day, the waves at each
 // stretch of that pier are within its limit.
 spec fn is_calm_at_every_stop(survey: Survey, plan: Plan, traces: [Trace]) -> Bool {
@@ -120,6 +128,8 @@ fn Search.best_layout(self) -> Layout {
 // Joins the zones that lie close together, unless that puts a pier over its limit. It can, since a
 // longer zone changes which boats meet, and a slower boat may make a higher wake.
 fn Search.joined(self, take plan: Plan, gap: Meters) -> Plan {
+  claim result.is_as_strict_as(old plan)
+
   if not @is_calm(plan) { return plan }
   all = plan.joined(gap)
   if @is_calm(all) { all } else { @joined_one_by_one(plan, gap) }
@@ -127,10 +137,16 @@ fn Search.joined(self, take plan: Plan, gap: Meters) -> Plan {
 
 // Makes each join that keeps the plan calm, until none is left. One join can make another safe.
 fn Search.joined_one_by_one(self, take plan: Plan, gap: Meters) -> Plan {
+  claim result.is_as_strict_as(old plan)
+
   loop {
+    invariant plan.is_as_strict_as(old plan)
+
     count = plan.slow_zones.size
     var next = 1
     while next < plan.slow_zones.size {
+      invariant plan.is_as_strict_as(old plan)
+
       tried = (copy plan).joined_at(next)
       if plan.slow_zones[next - 1].is_within(gap, plan.slow_zones[next]) and @is_calm(tried) {
         plan = tried
