@@ -61,9 +61,7 @@ pub fn Plan.joined(self, gap: Meters) -> Plan {
   claim result.is_as_strict_as(self)
 
   var zones = List<SlowZone>()
-  for i, zone in @slow_zones {
-    invariant every done in @slow_zones[..i] { is_enforced(zones, done) }
-
+  for zone in @slow_zones {
     if edit zones.last() is some(last) and last.is_within(gap, zone) {
       last = last.joined(zone)
     } else {

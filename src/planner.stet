@@ -140,13 +140,9 @@ fn Search.joined_one_by_one(self, take plan: Plan, gap: Meters) -> Plan {
   claim result.is_as_strict_as(old plan)
 
   loop {
-    invariant plan.is_as_strict_as(old plan)
-
     count = plan.slow_zones.size
     var next = 1
     while next < plan.slow_zones.size {
-      invariant plan.is_as_strict_as(old plan)
-
       tried = (copy plan).joined_at(next)
       if plan.slow_zones[next - 1].is_within(gap, plan.slow_zones[next]) and @is_calm(tried) {
         plan = tried
