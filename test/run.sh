@@ -44,3 +44,9 @@ expect_text out 'Absorbing wall'
 
 expect_exit 0 simulate "$example" --plan plan.json
 expect_text out 'Every pier meets its limit'
+
+# With margins of two minutes, making every join across 50 m would put a pier over its limit.
+sed 's/"boarding_s"/"early_s": 120, "late_s": 120, &/' "$example" > margins.json
+expect_exit 0 plan margins.json --join 50 --out plan.json
+expect_text err "aren't joined"
+expect_exit 0 simulate margins.json --plan plan.json
