@@ -4,8 +4,9 @@
 - What should `--join` do when the joined plan would put a pier over its limit? The ticket doesn't say,
   and it's common: a longer zone changes which boats meet, and a slower boat can make a higher wake.
   It happens to the example with margins of two minutes and `--join 50`. Rule 4 comes first, so the
-  joins that would break it are left out, with a warning for each, and the exit code is 0. Would you
-  rather have the search add measures until every join holds, or have the run fail?
+  joins that would break it are left out, with a warning for each, and the exit code is 0. That can leave
+  many zones: without margins, `--join 100` only takes the 18 km canal from 53 to 52. Would you rather
+  have the search slow the boats further until every join holds, or have the run fail?
 
 ## Rules that must always hold
 1. Every packet is counted once: as traveling, faded or gone from the canal.

@@ -29,11 +29,28 @@ times. Each service's total follows, and then each pier's waves and the count of
 | `--max-wall METERS` | Build at most this much wall. With 0, it only uses slow zones. Under a tight limit, the search may miss a plan. |
 | `--wall-per-minute METERS` | The wall that's worth building to save a minute on the average trip (1000). That's your choice to make. |
 | `--step METERS` | Zones and walls begin and end at multiples of this (50). Half the step takes about four times as long. Under 5 is refused, since shorter walls can pass here and do nothing in a real canal. A plan that's written by hand may have walls of any length. |
+| `--join METERS` | Join slow zones that are at most this far apart, from 0 to 1,000,000, as described below. |
 
 It exits with 0 if every limit is met, 1 if one isn't or no plan was found, 2 for bad input, and 3 if
 output was lost. For 18 km, 27 piers and 300 trips, `simulate` takes 0.1 s and `plan` two or three
 minutes, on four cores, or about four with piers of 60 m. Margins of two minutes each way add little
 to either. The search takes that long because a quicker one gave dearer plans.
+
+## Fewer slow zones
+
+`plan --join METERS` gives up some time for fewer zones. It takes the plan that would be proposed
+without it, goes through its slow zones from the first section, and joins each to the one before it if
+the gap between them is at most `METERS`. Zones that touch have a gap of 0. A joined zone covers both
+and the gap, at the lower limit, and the next may join it in turn. So 14 km/h from 100 to 200 m and
+8 km/h from 400 to 500 m become 8 km/h from 100 to 500 m with `--join 200`, and stay apart with 199.
+The walls stay as they are. The report and `--out` are those of the joined plan. If no measures are
+needed, or no plan is found, the option changes nothing.
+
+Slower isn't always calmer: a longer zone changes which boats meet, and some boats make a higher wake
+at a lower speed. If the joined plan would put a pier over its limit, the joins are made one at a time
+instead, keeping those that leave every pier within its limit. Each pair of zones that stays apart
+gets a warning on standard error, and the exit code is still 0. Another `METERS`, even a larger one,
+may join more. So may margins, since a plan without them often counts on boats just missing each other.
 
 ## Boats that run early or late
 
@@ -134,19 +151,22 @@ Proved, for every input, and where each proof stops:
 - **Minutes.** A trip takes as long as its meters and its stops do. A zone's delay is exactly the time
   that a trip would save without it, and a service's total is the time that it would save without them
   all. Those are in microseconds, and printing them as minutes is only tested.
+- **Joining.** With `--join`, every meter that has a limit in the plan without it still has one that's
+  no higher, and the walls are the same. Which zones are joined, and that a joined zone is no longer
+  or slower than it has to be, are only tested.
 - **Files.** The piers, openings, reflections, `wake_s`, services and margins that are read from the
   survey are kept as they were read. A plan that's been read is refused exactly when it goes past the
   canal's end, overlaps itself, blocks an opening or needs an unmeasured speed. A saved plan's file
-  holds the plan that was checked. Reading the JSON, the defaults, the outline and the half-life are
-  only tested.
+  holds the plan that was checked, and the report is given that same plan. Reading the JSON, the
+  defaults, the outline and the half-life are only tested.
 
-Checked on every run: before a plan is shown or saved, the whole timetable is simulated with it, and
-the waves at every stretch of a pier must be within its limit whenever a boat stands there, on every
-possible day. The plan must also keep to `--max-wall`, and pass the checks that `simulate --plan`
-makes. It's proved that none of this can be skipped. That the search finds a plan at all is only
-tested. With or without margins, it finds one if a single measured speed everywhere, or no slowing,
-would do, either with no walls or with every wall lined within `--max-wall`. Beyond that it's greedy,
-so it may miss a cheaper plan, or find none where one exists.
+Checked on every run: before a plan is shown or saved, joined or not, the whole timetable is simulated
+with it, and the waves at every stretch of a pier must be within its limit whenever a boat stands
+there, on every possible day. The plan must also keep to `--max-wall`, and pass the checks that
+`simulate --plan` makes. It's proved that none of this can be skipped. That the search finds a plan at
+all is only tested. With or without margins, it finds one if a single measured speed everywhere, or no
+slowing, would do, either with no walls or with every wall lined within `--max-wall`. Beyond that it's
+greedy, so it may miss a cheaper plan, or find none where one exists.
 
 Only tested: the wave physics, the report and its exit code, the warnings, which `--out` is refused,
 that `simulate` runs the plan that it's given, that moving every departure by the same time changes no
