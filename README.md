@@ -127,53 +127,56 @@ A pier can also look calmer than it is in these cases:
 
 ## What's proved, and what isn't
 
-Proved, for every input, and where each proof stops:
-- **Packets.** Every trip releases two packets for each meter of the canal, and those that are
-  traveling, faded and gone add up to those released, over every departure. When and how each one
-  ends is only tested.
-- **Energy.** No reflection, or any other step, adds to a packet's energy. A reflection keeps the share
-  of the wall at that meter, which is the survey's `absorber_reflection` where the plan has a wall, and
-  its `wall_reflection` elsewhere. A packet only leaves at an opening, or from between the first two
-  or last two sections. Finding where it strikes, and that it stays in the water, is only tested.
+The proofs cover how the boats' wakes are timed, added up and judged. They don't show that the wakes
+themselves are right. The waves that one boat makes at a pier, and their height in centimeters, are only
+tested, and so is that they're worked out with the plan's walls in place. Every rule below about waves
+rests on that.
+
+Proved, for every input:
+- **Packets.** Every trip releases two packets for each meter of the canal. Those that are traveling,
+  faded and gone add up to those released. When and how each one ends is only tested.
+- **Energy.** No reflection, or anything else, adds to a packet's energy. A plain wall sends back the
+  survey's `wall_reflection` of it, and an absorbing wall its `absorber_reflection`. A packet only leaves
+  at an opening, or from between the first two or last two sections. Which wall it strikes, and that it
+  stays in the water, are only tested.
 - **Speeds.** A timetable or a plan that would run a boat at a speed outside its table is refused, and
   no part of a trip is run at one. A speed inside the table always has a height, which lies between
   the measured ones on each side. That it's on the straight line between them is only tested.
-- **Boarding.** Every stop of every departure is judged, at any hour, from the second that the boat
-  arrives under the plan's slow zones to the second that it leaves. With margins, so is every second
-  that it can be moved to. A pier passes exactly when the waves found for those seconds are all within
-  its limit. Working out the waves of one boat's wake is only tested.
-- **Margins.** On no possible day do the boats' wakes add up to more than a pier's "Any time" height,
-  or to more than its "Boarding" height while a boat stands there, even by rounding. That some day
-  reaches those heights is only tested. So are "On time", which of several equal waves "At" takes, and
-  what `--why` lists.
+- **Boarding.** Every stop of every departure is judged, from the second that the boat arrives to the
+  second that it leaves. That allows for the plan's slow zones, and for running early or late within the
+  margins. A pier passes exactly when the waves found for those seconds are all within its limit.
+- **Margins.** No possible day has a wave above a pier's "Any time" height, or above its "Boarding"
+  height while a boat stands there. That some day reaches those heights is only tested.
 - **Long piers.** A pier's stretches lie where "The model" says, and the pier's height is never below
   any of theirs. That it's no higher, and which water each stretch measures, are only tested.
-- **Minutes.** A trip takes as long as its meters and its stops do. A zone's delay is exactly the time
-  that a trip would save without it, and a service's total is the time that it would save without them
-  all. Those are in microseconds, and printing them as minutes is only tested.
-- **Joining.** With `--join`, every meter that has a limit in the plan without it still has one that's
-  no higher, and the walls are the same. Which zones are joined, and that a joined zone is no longer
-  or slower than it has to be, are only tested.
-- **Files.** The piers, openings, reflections, `wake_s`, services and margins that are read from the
-  survey are kept as they were read. A plan that's been read is refused exactly when it goes past the
-  canal's end, overlaps itself, blocks an opening or needs an unmeasured speed. A saved plan's file
-  holds the plan that was checked, and the report is given that same plan. Reading the JSON, the
-  defaults, the outline and the half-life are only tested.
+- **Minutes.** A trip takes its running time plus its stops. A zone adds exactly the time that a trip
+  would save without it, and a service's total is the time that it would save without any zones.
+- **Joining.** `--join` never raises or lifts the speed limit at any meter, and never changes a wall.
+  Which zones it joins, that it slows boats no more than it has to, and that it never turns a plan into
+  "No plan was found", are only tested.
+- **Files.** Once they're read, the survey's piers, openings, reflections, `wake_s`, services and margins
+  are kept unchanged. A plan that's been read is refused exactly when it goes past the canal's end,
+  overlaps itself, blocks an opening or needs an unmeasured speed. The plan that's saved is the one that
+  was checked, and the one that the report is made from. Reading the JSON, the defaults, the outline and
+  the half-life are only tested.
 
 Checked on every run: before a plan is shown or saved, joined or not, the whole timetable is simulated
-with it, and the waves at every stretch of a pier must be within its limit whenever a boat stands
-there, on every possible day. The plan must also keep to `--max-wall`, and pass the checks that
-`simulate --plan` makes. It's proved that none of this can be skipped. That the search finds a plan at
-all is only tested. With or without margins, it finds one if a single measured speed everywhere, or no
-slowing, would do, either with no walls or with every wall lined within `--max-wall`. Beyond that it's
-greedy, so it may miss a cheaper plan, or find none where one exists.
+with it. The waves at every stretch of a pier must be within its limit whenever a boat stands there, on
+every possible day. The plan must also keep to `--max-wall`, and be one that `simulate --plan` accepts.
+It's proved that these checks can't be skipped.
 
-Only tested: the wave physics, the report and its exit code, the warnings, which `--out` is refused,
-that `simulate` runs the plan that it's given, that moving every departure by the same time changes no
-height, verdict or count, and that a run ends without a crash. The heights in every second, the
-boardings and the count of packets are compared with a separate model, on made-up and random canals
-with bends, changes of depth, openings, and long and short piers on both banks. That model also judges
-the plans that are proposed for random surveys, and the days that `--why` lists. For up to three boats
-with made-up wakes and margins of a few seconds, the heights, "At" and `--why` are compared with
-trying every possible day. The model follows the same theory as the program, and neither has been
-compared with a real canal.
+Only tested:
+- **Finding a plan.** The search finds one if a single measured speed everywhere, or no slowing, would
+  do, either with no walls or with every wall lined within `--max-wall`. Otherwise it may find none where
+  one exists. It may also miss a cheaper plan.
+- **What's printed.** That's the report's text and rounded minutes, "Calms most", "On time", which of
+  several equal waves "At" takes, what `--why` lists, the warnings and the exit code.
+- **The rest.** `simulate` runs the plan that it's given, a bad `--out` is refused, moving every departure
+  by the same time changes no height, verdict or count, and a run ends without a crash.
+
+The tests compare the heights in every second, the boardings and the count of packets with a separate
+model. They use made-up and random canals with bends, changes of depth, openings, and long and short
+piers on both banks. That model also judges the plans that are proposed for random surveys, and the days
+that `--why` lists. For up to three boats with margins of a few seconds, the heights, "At" and `--why`
+are compared with trying every possible day. The model follows the same theory as the program, and
+neither has been compared with a real canal.
