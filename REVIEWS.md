@@ -40,3 +40,53 @@
    millimeter apart works. Should it be accepted, or the message say that?
 
 Slanted sections, which the owner has settled, took a pier from 44.0 cm to 38.3 cm at 45 degrees.
+
+## 2027-01-09, a second look
+
+**One small bug found.** It refuses a good survey, and gives no wrong height.
+
+### Bug: two sections exactly a meter apart can be refused as "less than a meter"
+Give the example these `sections`, and run `simulate` or `plan`:
+
+    {"left": [0.7, 10],    "right": [0.7, -10],    "depth_m": 2.5},
+    {"left": [127.2, 10],  "right": [127.2, -10],  "depth_m": 2.5},
+    {"left": [128.2, 10],  "right": [128.2, -10],  "depth_m": 2.5},
+    {"left": [1600.7, 10], "right": [1600.7, -10], "depth_m": 2.5}
+
+- **Right answer:** a report. README.md asks for "at least a meter" between two sections, and these are
+  1.0 m apart. The same canal moved by 0.7 m, with x at 0, 126.5, 127.5 and 1600, gets its report.
+- **What it did:** exit 2, with `sections[2] is less than a meter past the one before it`.
+- **How often:** it was only seen with sections a meter apart at half meters along the canal. A straight
+  canal with 30 such sections from 100.5 m, at map coordinates, was refused on 196 of 200 headings.
+
+### What was tried
+- 754 accepted surveys built from the ends of the ranges: 1 and 200 km/h, depths of 0.1 and 100 m side by
+  side, walls that reflect nothing or everything, 1 m piers at the ends, and margins of 1,800 s at 00:00
+  and 47:59:59. None crashed or hung, and all 579 plans gave the same waves under `simulate --plan`. With
+  `--step 100`, 172 had no plan, and no single speed with every wall lined would have done for any.
+- The example mirrored (no change), surveyed from its other end (within 2 mm), and with one service for
+  each departure (the same plan). Piers of 1 to 20 m moved a meter at a time, and piers near an end.
+- `--out` as a link, a dangling link, a pipe, standard output and odd names, and a closed standard output.
+  A pipe is only refused after the search, but the report is still printed.
+- A byte order mark, UTF-16, TIS-620, deep nesting, odd forms of numbers, misspelled fields, and plans
+  that are cut short or doubled. Each was read correctly or refused.
+- Size: the 18 km canal simulates in 7 s as 300 services, and in under 3 s with piers of 500 m, or with
+  walls that lose nothing and a half-life of 600 s. The example plans in 33 s as 18 services, against 8 s.
+
+### For the owner to decide
+README.md names the gaps behind the first three. These cases show what they cost.
+
+1. **Allowing more wall can turn a plan into "No plan was found".** Set each of the example's limits to
+   6 cm. `--max-wall` 0, 200 and 400 each give a plan, and 300 gives none, though the plan for 0 would do.
+   At 5.5 cm, 800 gives a plan and 1000 gives none. An operator could conclude that the canal can't be
+   calmed on that budget. Should the search try with less wall before it gives up, or the message say to?
+2. **A plan can fail once boats take some distance to change speed.** Take the example's plan with margins
+   of 120 s each way. Add limits that rise evenly to 22 km/h over the 50 m outside each zone, as for a
+   driver who brakes before the sign. Temple then has 25.9 cm against 25, and Hospital 18.4 against 18.
+   Over 20 m, School has 20.5 against 20. README.md says that boats change speed at once, but doesn't list
+   that among the ways that a pier can look calmer than it is. Should plans allow for it?
+3. **A looser limit can give a much dearer plan.** With each of the example's limits at 8 cm, the plan has
+   18 zones and 1,050 m of wall, and adds 2.62 minutes to the average trip. At 7 cm it has 7 zones and
+   1,100 m, and adds 2.15, and that plan meets 8 cm too. Is a longer search worth half a minute a trip?
+4. **A second `--plan` silently replaces the first.** With zones in one file and walls in another,
+   `simulate --plan A --plan B` shows the waves under B alone. Should a repeated option be refused?
