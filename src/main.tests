@@ -113,6 +113,92 @@ test "a plan that calms only part of a long pier doesn't pass" with scenarios {
   })
 }
 
+test "a wide berth is over its limit if one strip of it is" with scenarios {
+  var survey = market(290, 310, 46.0)
+  survey.piers[0].width_m = 10.0
+  survey.services[0].boarding_s = 30
+  with_tool(() => {
+    write_file("wide.json", json.encode(survey))
+    expect run_command("simulate wide.json") == CommandResult {
+      exit_code: 1,
+      stdout: """
+        Highest waves
+        Pier      Limit  Boarding        At  Any time  Verdict
+        Market  46.0 cm   48.5 cm  12:01:04   48.5 cm  OVER
+
+        1,200 packets were released. When the last boat left, at 12:02:18,
+        1,200 were traveling, 0 had faded and 0 were gone from the canal.
+
+        Waves are over the limit during boarding at 1 pier.
+
+        """,
+    }
+  })
+}
+
+test "a berth's last strip ends at its width, or at the middle of the canal" with scenarios {
+  (width_m, exit_code, row, verdict) = each(
+    (9.0, 0, "42.8 cm  12:01:04   50.7 cm  ok", "Every pier meets its limit during boarding."),
+    (
+      100.0,
+      1,
+      "43.6 cm  12:01:04   51.2 cm  OVER",
+      "Waves are over the limit during boarding at 1 pier.",
+    ),
+  )
+
+  var survey = crossing(290, 310, 43.0, "12:00:09")
+  survey.piers[0].width_m = width_m
+  for edit service in survey.services { service.boarding_s = 10 }
+  with_tool(() => {
+    write_file("wide.json", json.encode(survey))
+    write_file("plan.json", `{"absorbing_walls": [{"bank": "left", "from_m": 200, "to_m": 400}]}`)
+    expect run_command("simulate wide.json --plan plan.json") == CommandResult {
+      exit_code,
+      stdout: """
+        Highest waves
+        Pier      Limit  Boarding        At  Any time  Verdict
+        Market  43.0 cm   {row}
+
+        2,400 packets were released. When the last boat left, at 12:01:58,
+        1,677 were traveling, 717 had faded and 6 were gone from the canal.
+
+        {verdict}
+
+        """,
+    }
+  })
+}
+
+test "--why takes the roughest strip of a long and wide berth" with scenarios {
+  var survey = crossing(275, 320, 60.0, "12:00:50")
+  survey.piers[0].width_m = 7.0
+  survey.services[1] = Service { ..survey.services[1], stops: ["Market"], early_s: 60, late_s: 60 }
+  for edit service in survey.services { service.boarding_s = 30 }
+  with_tool(() => {
+    write_file("wide.json", json.encode(survey))
+    expect run_command("simulate wide.json --why Market") == CommandResult {
+      exit_code: 1,
+      stdout: """
+        Highest waves, with boats early or late
+        Pier      Limit  On time  Boarding        At  Any time  Verdict
+        Market  60.0 cm  50.2 cm   67.9 cm  12:01:03   67.9 cm  OVER
+
+        2,400 packets were released. When the last boat left, at 12:03:08,
+        1,656 were traveling, 300 had faded and 444 were gone from the canal.
+
+        Waves are over the limit during boarding at 1 pier.
+
+        Boats behind the highest wave during boarding at Market
+        Service  Departure     Running    Alone
+        East      12:00:00     on time  49.1 cm
+        West      12:00:50  52 s early  46.8 cm
+
+        """,
+    }
+  })
+}
+
 test "a boat that leaves after midnight meets the evening's last one" with scenarios {
   var survey = market(290, 310, 50.0)
   survey.services[0].departures = ["23:59:50", "24:00:05"]

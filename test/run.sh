@@ -50,3 +50,8 @@ sed 's/"boarding_s"/"early_s": 120, "late_s": 120, &/' "$example" > margins.json
 expect_exit 0 plan margins.json --join 50 --out plan.json
 expect_text err "aren't joined"
 expect_exit 0 simulate margins.json --plan plan.json
+
+# A plan for berths of 10 m also calms the 4 m by the wall.
+sed 's/"limit_cm"/"width_m": 10, &/' "$example" > wide.json
+expect_exit 0 plan wide.json --out plan.json
+expect_exit 0 simulate "$example" --plan plan.json
