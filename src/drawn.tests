@@ -13,7 +13,7 @@ pub fn survey(edit rng: Rng, opens: Int) -> Survey {
     longest = [25, 80][between(edit rng, 0, 1)]
     Strip { bank, from_m, to_m } = strip(edit rng, length, longest)
     limit_cm = F64(between(edit rng, 80, 300)) / 10.0
-    width_m = fraction(edit rng, 1.0, 8.0)
+    width_m = fraction(edit rng, 1.0, [8.0, 8.0, 14.0][between(edit rng, 0, 2)])
     drawn.piers.push(Pier { name: "Pier {i}", bank, from_m, to_m, limit_cm, width_m })
   }
 

@@ -15,7 +15,7 @@ data Line { from: Point, to: Point, border: Border }
 // have.
 pub data Count { at_least: Int = 0, at_most: Int = 0 }
 
-// The water in front of one stretch of a pier.
+// One strip of the water in front of one stretch of a pier.
 data Berth {
   pier: Int,
   corners: List<Point>,
@@ -48,7 +48,9 @@ pub fn Model.new(take survey: Survey, take plan: Plan) -> Model {
   for i, pier in copy model.survey.piers {
     model.boardings.push([])
     for stretch in stretches(pier) {
-      model.berths.push(Berth { pier: i, corners: model.berth(stretch) })
+      for edge in outer_edges(pier) {
+        model.berths.push(Berth { pier: i, corners: model.berth(stretch, edge) })
+      }
     }
   }
 
@@ -77,6 +79,11 @@ fn stretches(pier: Pier) -> List<Pier> {
   }
 
   found
+}
+
+// How far from the wall each strip ends, in a canal that's wide enough.
+fn outer_edges(pier: Pier) -> List<F64> {
+  List.filled_by(49, i => 4.0 + 2.0 * F64(i)).filter(edge => edge < pier.width_m) + [pier.width_m]
 }
 
 // A pier's wave height in each second from midnight, in millimeters.
@@ -147,18 +154,19 @@ fn Model.shores(self, place: F64) -> (Point, Point) {
   (point(start.left).mix(point(end.left), part), point(start.right).mix(point(end.right), part))
 }
 
-fn Model.berth(self, pier: Pier) -> List<Point> {
-  var along_wall = List<Point>(), offshore = List<Point>()
+fn Model.berth(self, pier: Pier, edge: F64) -> List<Point> {
+  var inshore = List<Point>(), offshore = List<Point>()
   for place in pier.from_m..=pier.to_m {
     if pier.from_m < place < pier.to_m and not @places.has(place) { continue }
     (left, right) = @shores(F64(place))
     (near, far) = if pier.bank == "left" { (left, right) } else { (right, left) }
     width = (far - near).length()
-    along_wall.push(near)
-    offshore.push(near.mix(far, min(pier.width_m, width / 2.0) / width))
+    ends = min(edge, width / 2.0)
+    inshore.push(near.mix(far, max(ends - 4.0, 0.0) / width))
+    offshore.push(near.mix(far, ends / width))
   }
 
-  along_wall + offshore.reversed()
+  inshore + offshore.reversed()
 }
 
 fn Model.run_boat(edit self, service: Service, departure: Str) -> List<Passage> {

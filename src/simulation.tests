@@ -109,3 +109,24 @@ test "moving every departure by the same time changes no height, verdict or coun
 
   expect Census(late.services, after.traces) == Census(early.services, before.traces)
 }
+
+test "a wide berth never looks calmer than it does at 4 m, 6 m or 8 m, in any second" (seed: u64) {
+  var rng = random.new(seed)
+  var source = drawn.survey(edit rng, 0)
+  drawn.give_margins(edit rng, edit source)
+  plan = json.encode(drawn.plan(edit rng, source))
+  narrow = [4.0, 4.0, 6.0, 8.0][rng.below(4)]
+  wide = [narrow + 0.001, narrow + 8.0 * rng.float(), 100.0][rng.below(3)]
+  days = [narrow, wide].map(width_m => {
+    for edit pier in source.piers { pier.width_m = width_m }
+    survey = Survey.read(json.encode(source))
+    simulate(survey, survey.read_plan(plan)).days
+  })
+
+  for pier, day in days[0] {
+    for second in day.any_time.start..day.any_time.end() {
+      expect days[1][pier].any_time.at(second) >= day.any_time.at(second)
+      expect days[1][pier].while_boarding.at(second) >= day.while_boarding.at(second)
+    }
+  }
+}
