@@ -12,7 +12,7 @@
 1. Every packet is counted once: as traveling, faded or gone from the canal.
 2. A reflection never adds energy, and nor does anything else that happens to a packet.
 3. A speed outside a boat's measured table is refused. No wake height is guessed beyond the table.
-4. A proposed plan keeps every stretch of every pier within its limit during boarding, on every
+4. A proposed plan keeps every strip of every pier within its limit during boarding, on every
    possible day of the timetable as that plan delays it. It counts on no better wall than the
    survey's, and `simulate --plan` accepts it.
 5. The minutes shown for a slow zone are the minutes that it really adds to a trip.
@@ -21,12 +21,13 @@
    verdict or count of packets.
 8. No possible day has a higher wave than the report shows, and moving the boats as `--why` lists them
    gives exactly the "Boarding" height.
-9. Without margins or `--why`, every report and plan is as it was before they were added, and no
-   slower.
+9. Margins and `--why` don't change or slow down a report or a plan that doesn't use them.
 10. Joining slow zones never raises or lifts the limit at any meter, and never adds, moves or removes a
     wall. Rule 4 holds for a joined plan too.
 11. The plan that's saved is the plan that's shown.
-12. Without `--join`, every plan and report is as it was before that was added, and no slower.
+12. `--join` doesn't change or slow down a plan or a report that doesn't use it.
+13. A berth wider than 4 m never looks calmer than the same berth at 4 m. Strips don't change or slow
+    down a plan where no berth is wider than that.
 
 ## Other rules
 - Both ends of the canal are open. Every trip runs its whole length, along the middle, and its
@@ -35,6 +36,8 @@
 - The time that a meter takes is rounded down to a microsecond.
 - The water between two sections is as deep as their average. A berth never reaches past the middle
   of the canal, whatever its `width_m` is.
+- A strip is measured out at the ends of its stretch and at each section, and its edges run straight
+  between those. That also goes for where it meets the middle of a canal that narrows.
 - The timetable doesn't repeat. A report's hours go on past 24, and past 48 if a trip ends that late.
 - Packets are counted at the moment when the last boat leaves the canal. The "Any time" height also
   covers the waves after that.
@@ -42,9 +45,10 @@
   stops has no boarding, so it always passes.
 - Among boardings whose highest waves are equal after rounding, "At" takes the first service, its
   first listed departure, its smallest move, late before early, and then the earliest second.
-- `--why` compares waves before they're rounded, both to find the roughest stretch and to find where a
-  boat adds most. Of stretches that are exactly as rough, it takes the one nearest to `from_m`. It
-  lists a boat however little its wake adds, and a pier's name must match exactly.
+- `--why` compares waves before they're rounded, both to find the roughest strip and to find where a
+  boat adds most. Of strips that are exactly as rough, it takes the one nearest to `from_m`, and then
+  nearest to the wall. It lists a boat however little its wake adds, and a pier's name must match
+  exactly.
 - A height between two measured speeds is read off the straight line between them.
 - A slow zone applies in both directions and all day, and doesn't affect a boat that's already slower.
 - A proposed limit is always a speed in some boat's table, and never below the table of a boat that it

@@ -77,7 +77,7 @@ boats that make that wave, with or without margins or `--plan`:
     West      12:00:50    on time  44.2 cm
 
 The first is the boat that's boarding. The others follow in the survey's order: every boat whose wake
-can reach the pier's roughest stretch in that second, moved to where it adds most. On a tie, it has
+can reach the pier's roughest strip in that second, moved to where it adds most. On a tie, it has
 its smallest move, late before early. "Alone" is the height of that boat's wake by itself, there and
 then. A name that's no pier's is refused, with exit 2.
 
@@ -90,7 +90,7 @@ meters along the middle of the canal, from its first section. Left and right are
 |-|-|
 | `sections` | Lines across the canal, in order: `left` and `right` as `[x, y]` in meters (x east, y north), and `depth_m`. Two in a row must enclose a convex shape, at least a meter long and wide. |
 | `openings` | Optional. Mouths of side canals, where waves leave: `bank`, `from_m`, `to_m`. |
-| `piers` | `name`, `bank`, `from_m`, `to_m` and `limit_cm`. Waves are measured in the water up to `width_m` (4) from the wall. |
+| `piers` | `name`, `bank`, `from_m`, `to_m` and `limit_cm`. Waves are measured in the water up to `width_m` (4) from the wall, in strips if it's wider than 4 m. |
 | `boats` | `name`, and `wakes`: rows of `speed_kmh` and `height_cm` (crest to trough, near the boat), slowest first. |
 | `services` | `name`, `boat`, `direction` (`outbound` from the first section, or `inbound`), `speed_kmh`, `stops` (pier names), `boarding_s` at each, and `departures` (`HH:MM` or `HH:MM:SS`, up to `47:59:59`). Hours from 24 mean the next day, so write `24:05` for a boat that follows `23:55`. `00:05` is the start of the first day. Optional: `early_s` and `late_s` (0), in whole seconds from 0 to 1,800. |
 | `wall_reflection`, `absorber_reflection` | The part of a wave's energy that a plain wall (0.8) and an absorbing one (0.2) send back. |
@@ -115,8 +115,11 @@ leaves. A slow zone makes the boat late, and its boarding moves with it. Boats c
 the wakes of speeding up and slowing down are left out.
 
 A pier longer than 20 m is judged in stretches of 20 m. One begins at `from_m`, another every 10 m for
-as long as they fit, and the last ends at `to_m`. The pier's height in each second is the highest of
-its stretches' heights, in every report and every plan.
+as long as they fit, and the last ends at `to_m`. Where the berth is wider than 4 m, each stretch is
+judged in strips 4 m wide, and otherwise it's a single strip. Their outer edges are 4 m from the wall,
+6 m and so on within `width_m`, and last `width_m` itself. Where a strip would pass the canal's middle,
+it ends there, and begins 4 m nearer the wall, or at the wall. The pier's height in each second is the
+highest of all its strips' heights, in every report and every plan.
 
 A pier can also look calmer than it is in these cases:
 - It's near an end of the survey, where no waves come in. Survey as far past it as the boats run, or
@@ -161,7 +164,7 @@ Proved, for every input:
   the half-life are only tested.
 
 Checked on every run: before a plan is shown or saved, joined or not, the whole timetable is simulated
-with it. The waves at every stretch of a pier must be within its limit whenever a boat stands there, on
+with it. The waves at every strip of a pier must be within its limit whenever a boat stands there, on
 every possible day. The plan must also keep to `--max-wall`, and be one that `simulate --plan` accepts.
 It's proved that these checks can't be skipped.
 
@@ -175,8 +178,8 @@ Only tested:
   by the same time changes no height, verdict or count, and a run ends without a crash.
 
 The tests compare the heights in every second, the boardings and the count of packets with a separate
-model. They use made-up and random canals with bends, changes of depth, openings, and long and short
-piers on both banks. That model also judges the plans that are proposed for random surveys, and the days
-that `--why` lists. For up to three boats with margins of a few seconds, the heights, "At" and `--why`
-are compared with trying every possible day. The model follows the same theory as the program, and
-neither has been compared with a real canal.
+model. They use made-up and random canals with bends, changes of depth, openings, and long, short
+and wide piers on both banks. That model also judges the plans that are proposed for random surveys, and
+the days that `--why` lists. For up to three boats with margins of a few seconds, the heights, "At" and
+`--why` are compared with trying every possible day. The model follows the same theory as the program,
+and neither has been compared with a real canal.

@@ -56,6 +56,7 @@ fn Section.crossing(self) -> Crossing {
 }
 
 pub fn Crossing.middle(self) -> Point { @left.mix(@right, 0.5) }
+pub fn Crossing.width(self) -> F64 { (@right - @left).length() }
 
 // Returns none unless the water between two lines is convex, with `end` ahead of `start`.
 pub fn outline_between(start: Crossing, end: Crossing) -> Quad? {
@@ -93,6 +94,16 @@ pub fn Canal.reach_at(self, meter: Int) -> Int {
   claim 0 <= result < @reaches.size and @reaches[result].span.has(meter)
 
   @reaches.partition_point(reach => reach.span.to <= meter)
+}
+
+// The canal is no wider than this anywhere in the span.
+pub fn Canal.width_bound(self, span: Span) -> F64 {
+  var widest = 0.0
+  for reach in @reaches[@reach_at(span.from)..=@reach_at(span.to - 1)] {
+    widest = max(widest, max(reach.start.width(), reach.end.width()))
+  }
+
+  widest
 }
 
 // `place` is a distance from the start of the canal.

@@ -31,31 +31,31 @@ pub fn boarding_peak(survey: Survey, traces: [Trace], pier: Int, day: PierDay) -
   }
 
   millimeters = try day.boarding_height()
-  stretches = traffic_at(survey, traces, pier)
+  strips = traffic_at(survey, traces, pier)
 
   // The day's own waves rule out most boats quickly, but may be those that another boat boards in.
   window = day.boardings.first_where(window => {
     reaches(day.while_boarding.part(window.earliest(), window.latest()), millimeters)
-      and reaches(roughest(stretches, window), millimeters)
+      and reaches(roughest(strips, window), millimeters)
   }) else panic("some boat is boarding when the highest wave comes")
 
   move = smallest_move(window.moves, moves => {
-    reaches(roughest(stretches, Window { ..window, moves }), millimeters)
+    reaches(roughest(strips, Window { ..window, moves }), millimeters)
   })
 
-  waves = roughest(stretches, window.moved(move))
+  waves = roughest(strips, window.moved(move))
   offset = waves.densities.find_where(density => millimeters_for(density) == millimeters)
     else panic("this move has the highest wave")
   Peak { millimeters, second: waves.start + offset, window, move }
 }
 
-// The boat that's boarding, and then each other one whose wake can reach the roughest stretch in
+// The boat that's boarding, and then each other one whose wake can reach the roughest strip in
 // the peak's second, moved to where it adds most.
 pub fn Peak.causes(self, survey: Survey, traces: [Trace], pier: Int) -> List<Cause> {
   boarding = @window.moved(@move)
-  stretches = traffic_at(survey, traces, pier)
-  traffic = stretches.max_by(stretch => stretch.while_boarding(boarding).at(@second))
-    else panic("a pier has a stretch")
+  strips = traffic_at(survey, traces, pier)
+  traffic = strips.max_by(strip => strip.while_boarding(boarding).at(@second))
+    else panic("a pier has a strip")
 
   var causes = List<Cause>()
   for i, sailing in traffic.sailings {
@@ -79,18 +79,21 @@ fn most_added(traffic: Traffic, sailing: Sailing, moves: Moves, second: Int) -> 
   traffic.wakes[sailing.service].part(elapsed - moves.latest, elapsed - moves.earliest).highest()
 }
 
-// For each of a pier's stretches.
+// For each of a pier's strips.
 fn traffic_at(survey: Survey, traces: [Trace], pier: Int) -> List<Traffic> {
-  List.filled_by(survey.piers[pier].stretches().size, i => Traffic(survey, traces, pier, i))
+  List.filled_by(
+    survey.piers[pier].strips(survey.canal).size,
+    i => Traffic(survey, traces, pier, i),
+  )
 }
 
-// In each second, the highest waves that one boat may board in, at any of the stretches.
-fn roughest(stretches: [Traffic], window: Window) -> Timeline {
+// In each second, the highest waves that one boat may board in, at any of the strips.
+fn roughest(strips: [Traffic], window: Window) -> Timeline {
   claim result.start == window.earliest()
   claim result.densities.size <= max(window.latest() + 1 - window.earliest(), 0)
 
   var waves = Timeline { start: window.earliest() }
-  for traffic in stretches { waves.raise_to(traffic.while_boarding(window)) }
+  for traffic in strips { waves.raise_to(traffic.while_boarding(window)) }
   waves
 }
 

@@ -9,7 +9,7 @@ import ./traffic { Sailing, Traffic, Window, is_possible, opening_time, sailings
 import ./units { Height }
 import ./waves { Density, calm_is_flat, energy_density, is_at_most, less_is_lower, millimeters_for }
 
-// In each second, the waves are the highest at any stretch of the pier, on any possible day.
+// In each second, the waves are the highest at any strip of the pier, on any possible day.
 pub type PierDay {
   pub readonly limit: Height,
   pub readonly boardings: List<Window>,
@@ -28,8 +28,8 @@ pub type PierDay {
 pub fn PierDay.new(survey: Survey, traces: [Trace], pier: Int) -> PierDay {
   claim result.limit == survey.piers[pier].limit_cm
 
-  // It never looks calmer than any of its stretches is, on any possible day.
-  claim covers_stretches(survey, traces, pier, result)
+  // It never looks calmer than any of its strips is, on any possible day.
+  claim covers_strips(survey, traces, pier, result)
 
   // No stop of any departure is left out, at any hour.
   claim every i, sailing in sailings_of(survey.services) {
@@ -52,20 +52,20 @@ pub fn PierDay.new(survey: Survey, traces: [Trace], pier: Int) -> PierDay {
   boardings = windows_at(sailings, traces, pier)
   start = opening_time(sailings)
   var any_time = Timeline { start }, while_boarding = Timeline { start }
-  for stretch in 0..survey.piers[pier].stretches().size {
-    // The waves so far cover each stretch that's done.
-    invariant every done in 0..stretch {
+  for strip in 0..survey.piers[pier].strips(survey.canal).size {
+    // The waves so far cover each strip that's done.
+    invariant every done in 0..strip {
       Traffic(survey, traces, pier, done) returns _
         and covers(Traffic(survey, traces, pier, done), boardings, any_time, while_boarding)
     }
 
-    traffic = Traffic(survey, traces, pier, stretch)
+    traffic = Traffic(survey, traces, pier, strip)
     waves = traffic.any_time()
     spec added = waves
     raise_boardings(edit while_boarding, boardings, traffic, waves)
 
-    // Most piers have one stretch, whose waves needn't be copied.
-    if stretch == 0 { any_time = waves } else { any_time.raise_to(waves) }
+    // Most piers have one strip, whose waves needn't be copied.
+    if strip == 0 { any_time = waves } else { any_time.raise_to(waves) }
     proof still_covers(traffic, boardings, added, while_boarding, any_time, while_boarding)
   }
 
@@ -86,8 +86,8 @@ fn windows_at(sailings: [Sailing], traces: [Trace], pier: Int) -> List<Window> {
   windows
 }
 
-// Raises the waves to the highest that each boat may board in at one stretch. `any_time` has that
-// stretch's highest waves on any day.
+// Raises the waves to the highest that each boat may board in at one strip. `any_time` has that
+// strip's highest waves on any day.
 fn raise_boardings(edit waves: Timeline, windows: [Window], traffic: Traffic, any_time: Timeline) {
   claim is_nowhere_above(old waves, waves)
   claim if is_calm_between(windows, old waves) { is_calm_between(windows, waves) }
@@ -108,11 +108,11 @@ fn raise_boardings(edit waves: Timeline, windows: [Window], traffic: Traffic, an
   }
 }
 
-pub spec fn covers_stretches(survey: Survey, traces: [Trace], pier: Int, day: PierDay) -> Bool {
-  every stretch in 0..survey.piers[pier].stretches().size {
-    Traffic(survey, traces, pier, stretch) returns _
+pub spec fn covers_strips(survey: Survey, traces: [Trace], pier: Int, day: PierDay) -> Bool {
+  every strip in 0..survey.piers[pier].strips(survey.canal).size {
+    Traffic(survey, traces, pier, strip) returns _
       and covers(
-        Traffic(survey, traces, pier, stretch),
+        Traffic(survey, traces, pier, strip),
         day.boardings,
         day.any_time,
         day.while_boarding,

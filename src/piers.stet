@@ -57,13 +57,48 @@ pub fn Pier.stretches(self) -> List<Span> {
   stretches
 }
 
-// A berth is the strip of water along one stretch of a pier, where its waves are measured.
-pub data Berth { pier: Int, stretch: Int }
+const strip_meters = 4
+const strip_spacing = 2
+
+// How far from the wall each strip of a stretch ends. They stop once one is past `middle`, since
+// all that reach the middle of the canal cover the same water.
+fn Pier.outer_edges(self, middle: F64) -> List<F64> {
+  // They're at 4 m, 6 m and so on, and the last is at the berth's own edge or past the middle.
+  claim every i, edge in result { edge == min(F64(4 + 2 * i), @width_m) }
+  claim result.last() is some(last) and (last == @width_m or last >= middle)
+
+  var edges = List<F64>()
+  loop {
+    edge = min(F64(strip_meters + strip_spacing * edges.size), @width_m)
+    edges.push(edge)
+    if edge == @width_m or edge >= middle { return edges }
+  }
+}
+
+// The water along one stretch of a pier, in the 4 m up to `outer_edge` from the wall.
+pub data Strip { stretch: Span, outer_edge: F64 }
+
+// Nor is a wide berth judged by its average, but in overlapping strips. They're in order from
+// `from_m`, and then from the wall, which is how --why settles a tie.
+pub fn Pier.strips(self, canal: Canal) -> List<Strip> {
+  // Every stretch has every strip.
+  claim every stretch in @stretches() {
+    every outer_edge in @outer_edges(canal.width_bound(@span()) / 2.0) {
+      result.has(Strip { stretch, outer_edge })
+    }
+  }
+
+  edges = @outer_edges(canal.width_bound(@span()) / 2.0)
+  @stretches().flat_map(stretch => edges.map(outer_edge => Strip { stretch, outer_edge }))
+}
+
+// One strip of one pier, where its waves are measured.
+pub data Berth { pier: Int, strip: Int }
 
 // The part of a berth that lies in one reach.
 data Patch { berth: Berth, outline: Quad }
 
-// `areas` has a list for each pier, with an area for each of its stretches.
+// `areas` has a list for each pier, with an area for each of its strips.
 pub type Berths { by_reach: List<List<Patch>>, areas: List<List<F64>> }
 
 pub data FlatBerth { pier: Int }
@@ -72,12 +107,14 @@ pub data FlatBerth { pier: Int }
 // in a square meter, and a calm second has no entry.
 pub type Exposure = Map<Int, F64>
 
-// Narrows a line across the canal to a berth's width, or to half of a canal that's narrow.
-fn Pier.narrow(self, across: Crossing) -> Crossing {
-  part = min(@width_m / (across.right - across.left).length(), 0.5)
+// Narrows a line across the canal to one strip, which ends at the middle if it would pass it.
+fn Pier.narrow(self, across: Crossing, strip: Strip) -> Crossing {
+  outer = min(strip.outer_edge / across.width(), 0.5)
+  inner = max(outer - F64(strip_meters) / across.width(), 0.0)
+  Crossing { left, right } = across
   match @bank {
-    :left => Crossing { ..across, right: across.left.mix(across.right, part) }
-    :right => Crossing { ..across, left: across.right.mix(across.left, part) }
+    :left => Crossing { left: left.mix(right, inner), right: left.mix(right, outer) }
+    :right => Crossing { left: right.mix(left, outer), right: right.mix(left, inner) }
   }
 }
 
@@ -85,16 +122,17 @@ pub fn Berths.new(canal: Canal, piers: [Pier]) -> Berths {
   var by_reach = List.filled(canal.reaches.size, List<Patch>())
   var areas = List.filled(piers.size, List<F64>())
   for index, pier in piers {
-    for stretch, whole in pier.stretches() {
+    for i, strip in pier.strips(canal) {
       var area = 0.0
-      for at in canal.reach_at(whole.from)..=canal.reach_at(whole.to - 1) {
+      for at in canal.reach_at(strip.stretch.from)..=canal.reach_at(strip.stretch.to - 1) {
         reach = canal.reaches[at]
-        span = reach.span.overlap(whole) else panic("this reach covers a meter of the stretch")
-        start = pier.narrow(reach.crossing_at(F64(span.from)))
-        end = pier.narrow(reach.crossing_at(F64(span.to)))
+        span =
+          reach.span.overlap(strip.stretch) else panic("this reach covers a meter of the stretch")
+        start = pier.narrow(reach.crossing_at(F64(span.from)), strip)
+        end = pier.narrow(reach.crossing_at(F64(span.to)), strip)
         outline = outline_between(start, end) else fail FlatBerth { pier: index }
         area += outline.area
-        by_reach[at].push(Patch { berth: Berth { pier: index, stretch }, outline })
+        by_reach[at].push(Patch { berth: Berth { pier: index, strip: i }, outline })
       }
 
       areas[index].push(area)
@@ -124,7 +162,7 @@ pub fn Berths.measure(
 
       // It goes on fading through the second, so it counts as a shorter stay at this energy.
       stay = -lifetime * ((from - to) / lifetime).expm1()
-      add(patch.berth, second, joules * stay / @areas[patch.berth.pier][patch.berth.stretch])
+      add(patch.berth, second, joules * stay / @areas[patch.berth.pier][patch.berth.strip])
     }
   }
 }

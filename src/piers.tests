@@ -1,4 +1,5 @@
 import vectors { vec2 }
+import ./canal { Section }
 import ./samples { pier, section, straight }
 import ./waves { Wave }
 
@@ -23,6 +24,17 @@ expect stretches_of(3, 24) == [(3, 23), (4, 24)]
 expect stretches_of(3, 43) == [(3, 23), (13, 33), (23, 43)]
 expect stretches_of(3, 48) == [(3, 23), (13, 33), (23, 43), (28, 48)]
 
+fn strips_of(to_m: Meters, width_m: BerthWidth) -> List<(Int, F64)> {
+  Pier { ..pier("A", 50), to_m, width_m }.strips(straight(100.0))
+    .map(strip => (strip.stretch.from, strip.outer_edge))
+}
+
+expect strips_of(60, 1.5) == [(40, 1.5)] and strips_of(60, 4.0) == [(40, 4.0)]
+expect strips_of(60, 8.0) == [(40, 4.0), (40, 6.0), (40, 8.0)]
+expect strips_of(60, 8.5) == [(40, 4.0), (40, 6.0), (40, 8.0), (40, 8.5)]
+expect strips_of(60, 100.0) == [(40, 4.0), (40, 6.0), (40, 8.0), (40, 10.0)]
+expect strips_of(65, 4.5) == [(40, 4.0), (40, 4.5), (45, 4.0), (45, 4.5)]
+
 test "a berth has the same area however many reaches it lies in" {
   divided = Canal([0.0, 45.0, 52.0, 100.0].map(x => section(x)))
   expect Berths(divided, [pier("A", 50)]).areas[0][0].is_near(80.0, 1e-9)
@@ -30,8 +42,16 @@ test "a berth has the same area however many reaches it lies in" {
 }
 
 test "a berth never reaches past the middle of the canal" {
-  wide = Pier { ..pier("A", 50), width_m: 50.0 }
-  expect Berths(straight(100.0), [wide]).areas[0][0].is_near(200.0, 1e-9)
+  (half, inner) = each((3.0, 0.0), (4.0, 0.0), (9.0, 5.0), (10.0, 6.0))
+  canal = Canal([0.0, 100.0].map(x => Section { left: [x, half], right: [x, -half], depth_m: 3.0 }))
+  berths = Berths(canal, [Pier { ..pier("A", 50), width_m: 50.0 }])
+  last = berths.by_reach[0].last() else panic("a pier has a strip")
+
+  // A path from the pier's wall to the other one.
+  (enters, leaves) = last.outline.clip(vec2(50.0, half), vec2(0.0, -1.0), 2.0 * half)
+    else panic("it crosses the strip")
+  expect enters.is_near(inner, 1e-9) and leaves.is_near(half, 1e-9)
+  expect last.outline.area.is_near(20.0 * (half - inner), 1e-9)
 }
 
 test "a packet's energy is shared among the seconds that it spends in the berth" {

@@ -4,7 +4,7 @@ part proofs/planner
 
 import parallel
 import ./layout { Change, Layout, usable_limits }
-import ./pier_day { covers_stretches, holds_on_every_day, is_safe }
+import ./pier_day { covers_strips, holds_on_every_day, is_safe }
 import ./plan { Plan }
 import ./simulation {
   Simulation, judges_every_stop, simulate, simulate_pier, simulate_pier_in_step,
@@ -76,13 +76,13 @@ pub proof fn joining_eases_nothing(survey: Survey, preferences: Preferences, gap
 }
 
 // Whenever a timetabled boat stands at one of its piers, on any possible day, the waves at each
-// stretch of that pier are within its limit.
+// strip of that pier are within its limit.
 spec fn is_calm_at_every_stop(survey: Survey, plan: Plan, traces: [Trace]) -> Bool {
   every boat, sailing in sailings_of(survey.services) {
     service = survey.services[sailing.service]
     every k, stop in service.stops {
-      every stretch in 0..survey.piers[stop.pier].stretches().size {
-        is_calm_at(survey, plan, Traffic(survey, traces, stop.pier, stretch), boat, service, k)
+      every strip in 0..survey.piers[stop.pier].strips(survey.canal).size {
+        is_calm_at(survey, plan, Traffic(survey, traces, stop.pier, strip), boat, service, k)
       }
     }
   }

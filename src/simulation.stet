@@ -1,7 +1,7 @@
 // Runs the timetable under a plan.
 import parallel
 import ./packet { Water }
-import ./pier_day { PierDay, covers_stretches, has_window, is_safe }
+import ./pier_day { PierDay, covers_strips, has_window, is_safe }
 import ./plan { Plan }
 import ./survey { Survey }
 import ./timetable { micros_per_second }
@@ -18,8 +18,8 @@ pub fn simulate(survey: Survey, plan: Plan) -> Simulation {
   claim result.days.size == survey.piers.size
   claim every i, day in result.days { day.limit == survey.piers[i].limit_cm }
 
-  // No pier looks calmer than any of its stretches is, on any possible day.
-  claim every i, day in result.days { covers_stretches(survey, result.traces, i, day) }
+  // No pier looks calmer than any of its strips is, on any possible day.
+  claim every i, day in result.days { covers_strips(survey, result.traces, i, day) }
 
   // Each service runs its own trip under this plan, and leaves on time.
   claim result.traces.size == survey.services.size

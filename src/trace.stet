@@ -15,7 +15,7 @@ pub data Trace {
   // One for each packet that was released.
   endings: List<Ending>,
 
-  // For each pier, one for each of its stretches.
+  // For each pier, one for each of its strips.
   exposures: List<List<Exposure>>,
 
   // For each pier, the part of the canal whose packets reached it.
@@ -43,14 +43,14 @@ pub fn Trace.new(
     if leg.span.overlap(part) is some(span) { shed(survey, leg, direction, span, edit releases) }
   }
 
-  var exposures = survey.piers.map(pier => pier.stretches().map(_ => Exposure()))
+  var exposures = survey.piers.map(pier => pier.strips(survey.canal).map(_ => Exposure()))
   var sources = List<Span?>.filled(survey.piers.size, none)
   endings = releases.map(release => {
     var packet = copy release.packet
     origin = Span { from: release.meter, to: release.meter + 1 }
     packet.follow(water, (state, distance) => {
       survey.berths.measure(state, distance, water.lifetime, (berth, second, density) => {
-        exposures[berth.pier][berth.stretch].get_or_insert(second, 0.0) += density
+        exposures[berth.pier][berth.strip].get_or_insert(second, 0.0) += density
         sources[berth.pier] = origin.joined(sources[berth.pier] else origin)
       })
     })

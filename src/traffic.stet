@@ -1,4 +1,4 @@
-// The most that the timetable's boats can do together at one stretch of a pier, when each may run
+// The most that the timetable's boats can do together at one strip of a pier, when each may run
 // early or late.
 //
 // Energies add, and each boat moves by itself. So the worst day for one second is the one on which
@@ -146,14 +146,14 @@ pub fn opening_time(sailings: [Sailing]) -> Int {
 }
 
 // `traces` has one trace for each of the survey's services.
-pub fn Traffic.new(survey: Survey, traces: [Trace], pier: Int, stretch: Int) -> Traffic {
+pub fn Traffic.new(survey: Survey, traces: [Trace], pier: Int, strip: Int) -> Traffic {
   require traces.size == survey.services.size
   claim result.sailings == sailings_of(survey.services)
   claim result.wakes.size == traces.size and every i, trace in traces {
-    identical(result.wakes[i], spread(trace.exposures[pier][stretch], survey.wake_seconds))
+    identical(result.wakes[i], spread(trace.exposures[pier][strip], survey.wake_seconds))
   }
 
-  wakes = traces.map(trace => spread(trace.exposures[pier][stretch], survey.wake_seconds))
+  wakes = traces.map(trace => spread(trace.exposures[pier][strip], survey.wake_seconds))
   widest = List.filled_by(wakes.size, i => wakes[i].widened(survey.services[i].moves))
   Traffic { sailings: sailings_of(survey.services), wakes, widest }
 }

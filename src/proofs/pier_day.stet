@@ -1,4 +1,4 @@
-// Why raising a pier's waves for one stretch keeps them above those of the stretches before it.
+// Why raising a pier's waves for one strip keeps them above those of the strips before it.
 part of pier_day
 
 spec fn is_nowhere_above(lower: Timeline, higher: Timeline) -> Bool {

@@ -7,7 +7,7 @@ proof fn safe_days_are_calm(survey: Survey, plan: Plan, simulation: Simulation) 
     judges_every_stop(survey, plan, simulation.days)
   require every i, day in simulation.days {
     day.limit == survey.piers[i].limit_cm
-      and covers_stretches(survey, simulation.traces, i, day)
+      and covers_strips(survey, simulation.traces, i, day)
       and is_safe(day)
   }
 
@@ -16,11 +16,11 @@ proof fn safe_days_are_calm(survey: Survey, plan: Plan, simulation: Simulation) 
   sailings = sailings_of(survey.services)
   prove every boat, sailing in sailings {
     every k, stop in survey.services[sailing.service].stops {
-      every stretch in 0..survey.piers[stop.pier].stretches().size {
+      every strip in 0..survey.piers[stop.pier].strips(survey.canal).size {
         is_calm_at(
           survey,
           plan,
-          Traffic(survey, simulation.traces, stop.pier, stretch),
+          Traffic(survey, simulation.traces, stop.pier, strip),
           boat,
           survey.services[sailing.service],
           k,
@@ -32,7 +32,7 @@ proof fn safe_days_are_calm(survey: Survey, plan: Plan, simulation: Simulation) 
     arrives = service.arrival(survey.canal.length(), plan.slow_zones, k)
     holds_on_every_day(
       simulation.days[stop.pier],
-      Traffic(survey, simulation.traces, stop.pier, stretch),
+      Traffic(survey, simulation.traces, stop.pier, strip),
       boat,
       arrives / micros_per_second,
       (arrives + service.dwell()) / micros_per_second,
