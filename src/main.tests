@@ -221,6 +221,40 @@ test "a boat that leaves after midnight meets the evening's last one" with scena
   })
 }
 
+fn midnight_warning(service: Str, departure: Str) -> Text {
+  "wakes: warning: {service} leaves at {departure}, over 12 hours before the departure listed before "
+    + "it; hours from 24 mean the next day\n"
+}
+
+test "a boat at 00:00:10 after one at 23:59:55 gets a warning, and the usual report"
+    with scenarios {
+  var survey = market(290, 310, 50.0)
+  survey.services[0] = Service {
+    ..survey.services[0],
+    name: "East",
+    boarding_s: 30,
+    departures: ["23:59:55", "00:00:10"],
+  }
+
+  with_tool(() => {
+    write_file("night.json", json.encode(survey))
+    expect run_command("simulate night.json") == CommandResult {
+      stdout: """
+        Highest waves
+        Pier      Limit  Boarding        At  Any time  Verdict
+        Market  50.0 cm   48.5 cm  24:00:59   48.5 cm  ok
+
+        2,400 packets were released. When the last boat left, at 24:02:13,
+        1,200 were traveling, 564 had faded and 636 were gone from the canal.
+
+        Every pier meets its limit during boarding.
+
+        """,
+      stderr: midnight_warning("East", "00:00:10"),
+    }
+  })
+}
+
 test "a departure is refused from 48:00" with scenarios {
   var survey = market(290, 310, 50.0)
   survey.services[0].departures = ["47:59:59", "48:00"]
