@@ -153,7 +153,7 @@ fn strip(edit rng: Rng, length: Int, longest: Int) -> Strip {
   Strip { bank: ["left", "right"][between(edit rng, 0, 1)], from_m, to_m }
 }
 
-fn clock(second: Int) -> Text {
+pub fn clock(second: Int) -> Text {
   [second / 3600, second / 60 % 60, second % 60].map(part => part.zero_pad(2)).join(":")
 }
 

@@ -559,6 +559,50 @@ test "both commands warn of just the piers that come within 100 m of an end, in 
   })
 }
 
+test "both commands warn of just the departures that jump back over 12 hours, in order" (seed: u64)
+    with scenarios {
+  var rng = random.new(seed), survey = market(0, 20, [1.0, 500.0][rng.below(2)])
+  var warnings = end_warning("Market")
+  usual = Service { ..survey.services.remove(0), late_s: 1 + rng.below(60) }
+  for name in ["West", "เรือด่วน", "East line"] {
+    var departures = List<Text>(), before = 0
+    for _ in 0..=rng.below(5) {
+      back = [0, 43_199, 43_200, 43_201, 86_390, rng.below(172_800)][rng.below(6)]
+      leaves = if back <= before { before - back } else { rng.below(172_800) }
+      if before - leaves > 43_200 { warnings.add(midnight_warning(name, drawn.clock(leaves))) }
+      departures.push(drawn.clock(leaves))
+      before = leaves
+    }
+
+    survey.services.push(Service { ..usual, name, departures })
+  }
+
+  survey.half_life_s = 1.0
+  command = ["simulate night.json", "plan night.json --step 1000 --max-wall 0"][rng.below(2)]
+  with_tool(() => {
+    write_file("night.json", json.encode(survey))
+    expect run_command(command).stderr == warnings
+  })
+}
+
+test "a run that's refused gives no warning" with scenarios {
+  var survey = market(0, 20, 50.0)
+  survey.services[0].departures = ["23:59", "00:01"]
+  command = each(
+    "simulate night.json --why Palace",
+    "simulate night.json --plan missing.json",
+    "plan night.json --out night.json",
+    "plan night.json --out nodir/plan.json",
+    "plan night.json --step 1",
+  )
+
+  with_tool(() => {
+    write_file("night.json", json.encode(survey))
+    result = run_command(command)
+    expect result.exit_code >= 2 and not result.stderr.contains("warning")
+  })
+}
+
 test "a speed outside the measured table is refused, in a timetable or a plan" with scenarios {
   with_tool(() => {
     write_file("fast.json", small_json.replace(`"speed_kmh": 16`, `"speed_kmh": 25`))
