@@ -97,6 +97,11 @@ meters along the middle of the canal, from its first section. Left and right are
 | `half_life_s` | The time in which a traveling wave loses half its energy (30). |
 | `wake_s` | How long one wake takes to run past a place (10). |
 
+Both commands warn, on standard error, of each departure that's more than 12 hours before the one listed
+just before it in its service, such as `00:05` after `23:55`. It's still read as written, and neither the
+report nor the exit code changes. Only this is noticed: there's no warning if `00:05` is listed first, or
+belongs to another service.
+
 The four defaults in the last three rows are guesses, so fit them to a gauge at one of your piers. A
 plan file has `slow_zones` (`from_m`, `to_m`, `speed_kmh`) and `absorbing_walls` (`bank`, `from_m`,
 `to_m`).

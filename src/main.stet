@@ -73,12 +73,26 @@ fn print(text: Str) {
   io.write_stdout(text) catch e { fail Failure.lost_output("the report is incomplete: {e}") }
 }
 
+fn warn(warning: Str) { Log.line("wakes: warning: {system.unquoted_line(warning)}") }
+
 fn warn_of_ends(survey: Survey) {
   for pier in survey.piers {
     if not pier.is_near_an_end(survey.canal) { continue }
-    warning = "{pier.name} is less than {end_margin_meters} m from an end of the survey, "
-      + "so its waves may be shown too low"
-    Log.line("wakes: warning: {system.unquoted_line(warning)}")
+    warn(
+      "{pier.name} is less than {end_margin_meters} m from an end of the survey, so its waves may "
+        + "be shown too low"
+    )
+  }
+}
+
+fn warn_of_midnight(survey: Survey) {
+  for service in survey.services {
+    for departure in service.backward_departures() {
+      warn(
+        "{service.name} leaves at {report.clock(departure)}, over 12 hours before the departure "
+          + "listed before it; hours from 24 mean the next day"
+      )
+    }
   }
 }
 
@@ -86,9 +100,10 @@ fn warn_of_unjoined(plan: Plan, gap: Meters) {
   for i in 1..plan.slow_zones.size {
     (first, second) = (plan.slow_zones[i - 1], plan.slow_zones[i])
     if not first.is_within(gap, second) { continue }
-    warning = "the slow zones from {first.from_m} to {first.to_m} m and from {second.from_m} to "
-      + "{second.to_m} m aren't joined, since that would put a pier over its limit"
-    Log.line("wakes: warning: {system.unquoted_line(warning)}")
+    warn(
+      "the slow zones from {first.from_m} to {first.to_m} m and from {second.from_m} to "
+        + "{second.to_m} m aren't joined, since that would put a pier over its limit"
+    )
   }
 }
 
@@ -106,6 +121,7 @@ fn run_simulate(survey_file: cli.File, options: SimulateOptions) -> u8 {
   why: Int? = if options.why is some(name) { pier_named(survey, name) } else { none }
 
   warn_of_ends(survey)
+  warn_of_midnight(survey)
   simulation = simulate(survey, plan)
   print(report.simulation_report(survey, simulation))
   if why is some(pier) { print("\n" + report.why_report(survey, simulation, pier)) }
@@ -131,7 +147,9 @@ fn run_plan(survey_file: cli.File, options: PlanOptions) -> u8 {
 
   // The operator doesn't wait through a search to hear of a bad --out, or for the warnings.
   claim before propose(_, _, _) {
-    (options.out is none or check_out returned _) and warn_of_ends called
+    (options.out is none or check_out returned _)
+      and warn_of_ends called
+      and warn_of_midnight called
   }
 
   survey = load(survey_file, source => Survey.read(source))
@@ -140,6 +158,7 @@ fn run_plan(survey_file: cli.File, options: PlanOptions) -> u8 {
   }
 
   warn_of_ends(survey)
+  warn_of_midnight(survey)
   preferences = Preferences {
     step: options.step,
     max_wall: options.max_wall,

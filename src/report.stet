@@ -160,7 +160,7 @@ fn minutes_range(delays: [Int]) -> Text {
 }
 
 // The hours go on past 24 for a trip that ends after midnight.
-fn clock(second: Int) -> Text {
+pub fn clock(second: Int) -> Text {
   "{(second / 3600).zero_pad(2)}:{(second / 60 % 60).zero_pad(2)}:{(second % 60).zero_pad(2)}"
 }
 

@@ -131,6 +131,17 @@ pub fn Service.height_at(self, speed: Speed) -> Height {
   }
 }
 
+// The departures that are over 12 hours before the one listed just before them. They were probably
+// meant for the next day.
+pub fn Service.backward_departures(self) -> List<Int> {
+  var found = List<Int>()
+  for i in 1..@departures.size {
+    if @departures[i - 1] - @departures[i] > 12 * 3600 { found.push(@departures[i]) }
+  }
+
+  found
+}
+
 fn Service.speed_at(self, meter: Int, zones: [SlowZone]) -> Speed {
   zone = zones.first_where(zone => zone.span().has(meter)) else return @speed
   min(@speed, zone.speed_kmh)
