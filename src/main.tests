@@ -665,6 +665,40 @@ test "plan shows its measures with their minutes, and saves a plan that simulate
   })
 }
 
+const margins_warning = "wakes: warning: no service has early_s or late_s, so the plan may fail if "
+  + "boats run a few seconds early or late\n"
+
+test "a plan without margins gets a warning, and the usual report" with scenarios {
+  var survey = market(290, 310, 20.0)
+  survey.boats[0].wakes.insert(1, written.Row { speed_kmh: 11.0, height_cm: 12.0 })
+  survey.services[0] = Service { ..survey.services[0], name: "East", boarding_s: 30 }
+  with_tool(() => {
+    write_file("market.json", json.encode(survey))
+    expect run_command("plan market.json --max-wall 0") == CommandResult {
+      stdout: """
+        Measure           From     To  Minutes added  Calms most
+        Slow to 11 km/h  200 m  300 m           0.25  Market, 48.5 cm to 18.9 cm
+
+        The plan has 0 m of absorbing wall.
+
+        Service  Minutes added  Minutes in all
+        East              0.25            2.55
+
+        Highest waves
+        Pier      Limit  Boarding        At  Any time  Verdict
+        Market  20.0 cm   18.9 cm  12:01:21   18.9 cm  ok
+
+        1,200 packets were released. When the last boat left, at 12:02:32,
+        1,168 were traveling, 32 had faded and 0 were gone from the canal.
+
+        Every pier meets its limit during boarding.
+
+        """,
+      stderr: margins_warning,
+    }
+  })
+}
+
 test "plan's options reach the search" with scenarios {
   with_tool(() => {
     expect run_command("plan canal.json --max-wall 0").stdout.contains("has 0 m of absorbing wall")
