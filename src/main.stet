@@ -73,6 +73,9 @@ fn print(text: Str) {
   io.write_stdout(text) catch e { fail Failure.lost_output("the report is incomplete: {e}") }
 }
 
+const no_margins = "no service has early_s or late_s, so the plan may fail if boats run a few "
+  + "seconds early or late"
+
 fn warn(warning: Str) { Log.line("wakes: warning: {system.unquoted_line(warning)}") }
 
 fn warn_of_ends(survey: Survey) {
@@ -150,6 +153,11 @@ fn run_plan(survey_file: cli.File, options: PlanOptions) -> u8 {
     (options.out is none or check_out returned _)
       and warn_of_ends called
       and warn_of_midnight called
+  }
+
+  // Nor is a plan that needs boats on time to the second ever searched for without a warning.
+  claim before propose(surveyed, _, _) {
+    surveyed.has_margins() or warn(warning: no_margins) called
   }
 
   survey = load(survey_file, source => Survey.read(source))

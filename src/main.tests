@@ -699,6 +699,22 @@ test "a plan without margins gets a warning, and the usual report" with scenario
   })
 }
 
+test "only plan warns of margins, once and last, and just when no service has any" with scenarios {
+  // The pier needs no measures, some, or more than there are.
+  var survey = crossing(0, 20, each(500.0, 15.0, 1.0), "12:05")
+  survey.half_life_s = 1.0
+  survey.services[1].departures = ["23:00", "01:00"]
+  (service, early_s, late_s) = each((0, 0, 0), (0, 1, 0), (0, 0, 1), (1, 1, 0), (1, 0, 1800))
+  survey.services[service] = Service { ..survey.services[service], early_s, late_s }
+  others = end_warning("Market") + midnight_warning("West", "01:00:00")
+  with_tool(() => {
+    write_file("boats.json", json.encode(survey))
+    expect run_command("simulate boats.json").stderr == others
+    expect run_command("plan boats.json --step 1000").stderr
+      == if early_s + late_s == 0 { others + margins_warning } else { others }
+  })
+}
+
 test "plan's options reach the search" with scenarios {
   with_tool(() => {
     expect run_command("plan canal.json --max-wall 0").stdout.contains("has 0 m of absorbing wall")
