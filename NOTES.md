@@ -63,7 +63,8 @@
 - An `--out` that ends in a slash counts as a folder. One that can't even be looked up, such as a loop
   of links, also exits with 3 before the search, since it can't be told apart from the survey.
 - The warnings of piers near an end come first, and then those of departures that jump back, each in
-  the survey's order and before any search. A run that's refused gives none.
+  the survey's order. The warning of no margins follows them. All come before any search, whatever it
+  finds. A run that's refused gives none.
 - A warning gives a departure as `HH:MM:SS`, however the survey wrote it.
 - The same input always gives the same plan.
 - An unknown field is refused, and so is a number outside these ranges, which are there to catch a

@@ -59,6 +59,10 @@ departure moved, independently of every other, by any whole number of seconds wi
 margins, ends included. The whole trip moves, with its boardings and its wakes. So a boat never gains
 or loses time on the way, boats never hold each other up, and they may leave before 00:00.
 
+A plan without margins may fail when boats are only seconds off: the example's puts Temple over its limit
+with margins of 5 s. So when no service has a margin above 0, `plan` warns of it once, on standard error.
+That changes neither the report nor the exit code, and `simulate` doesn't warn.
+
 "Boarding" and "Any time" are exactly the highest waves of any possible day, with nothing added for
 safety. Verdicts, exit codes, "Calms most" and proposed plans all go by them. The minutes, and the
 count of packets with its time, are those of the on-time day. When any margin is above 0, the table of

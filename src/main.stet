@@ -167,6 +167,7 @@ fn run_plan(survey_file: cli.File, options: PlanOptions) -> u8 {
 
   warn_of_ends(survey)
   warn_of_midnight(survey)
+  if not survey.has_margins() { warn(no_margins) }
   preferences = Preferences {
     step: options.step,
     max_wall: options.max_wall,

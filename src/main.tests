@@ -16,6 +16,9 @@ fn end_warning(pier: Str) -> Text {
     + "too low\n"
 }
 
+const margins_warning = "wakes: warning: no service has early_s or late_s, so the plan may fail if "
+  + "boats run a few seconds early or late\n"
+
 test "simulate shows each pier's waves, and exits with 1 if one is over its limit" with scenarios {
   with_tool(() => {
     expect run_command("simulate canal.json") == CommandResult {
@@ -553,6 +556,7 @@ test "both commands warn of just the piers that come within 100 m of an end, in 
   }
 
   command = ["simulate piers.json", "plan piers.json --step 1000"][rng.below(2)]
+  if command.starts_with("plan") { warnings.add(margins_warning) }
   with_tool(() => {
     write_file("piers.json", json.encode(survey))
     expect run_command(command).stderr == warnings
@@ -657,16 +661,13 @@ test "plan shows its measures with their minutes, and saves a plan that simulate
         Every pier meets its limit during boarding.
 
         """,
-      stderr: end_warning("Market") + end_warning("Temple"),
+      stderr: end_warning("Market") + end_warning("Temple") + margins_warning,
     }
 
     replayed = run_command("simulate canal.json --plan plan.json")
     expect replayed.exit_code == 0 and proposed.stdout.ends_with(replayed.stdout)
   })
 }
-
-const margins_warning = "wakes: warning: no service has early_s or late_s, so the plan may fail if "
-  + "boats run a few seconds early or late\n"
 
 test "a plan without margins gets a warning, and the usual report" with scenarios {
   var survey = market(290, 310, 20.0)
@@ -883,6 +884,7 @@ test "--join 0 leaves zones apart that don't touch" with scenarios {
         Every pier meets its limit during boarding.
 
         """,
+      stderr: margins_warning,
     }
   })
 }
@@ -912,6 +914,7 @@ test "--join shows and saves the joined plan" with scenarios {
         Every pier meets its limit during boarding.
 
         """,
+      stderr: margins_warning,
     }
 
     expect run_command("simulate two.json --plan plan.json") == CommandResult {
@@ -1011,6 +1014,7 @@ test "--join changes nothing when no measures are needed" with scenarios {
         Every pier meets its limit during boarding.
 
         """,
+      stderr: margins_warning,
     }
   })
 }
@@ -1029,6 +1033,7 @@ test "--join changes nothing when no plan is found" with scenarios {
         Temple  25.0 cm   13.7 cm  12:11:03   13.7 cm  ok
 
         """,
+      stderr: margins_warning,
     }
   })
 }
@@ -1045,8 +1050,11 @@ test "a join that would put a pier over its limit is left out, with a warning" w
     expect run_command("simulate two.json --plan joined.json").exit_code == 1
 
     usual = run_command("plan two.json --max-wall 0 --out usual.json")
-    expect run_command("plan two.json --max-wall 0 --join 150 --out plan.json")
-      == CommandResult { stdout: usual.stdout, stderr: join_warning("100 to 200", "350 to 450") }
+    expect run_command("plan two.json --max-wall 0 --join 150 --out plan.json") == CommandResult {
+      stdout: usual.stdout,
+      stderr: margins_warning + join_warning("100 to 200", "350 to 450"),
+    }
+
     expect read_file("plan.json") == read_file("usual.json")
   })
 }
@@ -1066,7 +1074,8 @@ test "joins are all made if they're calm together, though none is calm alone" wi
     write_file("two.json", json.encode(two_piers(15.0, 340, 16.0, "12:01:05")))
     _ = run_command("plan two.json --max-wall 0 --out usual.json")
     expect saved_zones("usual.json") == "0-50 at 14, 50-450 at 11, 450-500 at 14"
-    expect run_command("plan two.json --max-wall 0 --join 0 --out plan.json").stderr == ""
+    expect run_command("plan two.json --max-wall 0 --join 0 --out plan.json").stderr
+      == margins_warning
     expect saved_zones("plan.json") == "0-500 at 11"
   })
 }
@@ -1081,7 +1090,8 @@ test "when joins aren't calm together, as many are made as can be, one by one" w
 
     proposed = run_command("plan two.json --max-wall 0 --join 0 --out plan.json")
     expect saved_zones("plan.json") == "50-200 at 11, 200-250 at 14, 300-550 at 11"
-    expect proposed.exit_code == 0 and proposed.stderr == join_warning("50 to 200", "200 to 250")
+    expect proposed.exit_code == 0
+      and proposed.stderr == margins_warning + join_warning("50 to 200", "200 to 250")
 
     replayed = run_command("simulate two.json --plan plan.json")
     expect replayed.exit_code == 0 and proposed.stdout.ends_with(replayed.stdout)
@@ -1120,7 +1130,7 @@ test "a drawn --join is calm, eases nothing, and leaves out only what it has to"
         and not plan.slow_zones.any(zone => zone.from_m == second.from_m)
     })
 
-    var warnings = ""
+    var warnings: Text = if survey.services[0].late_s == 0 { margins_warning } else { "" }
     for i in 1..plan.slow_zones.size {
       (first, second) = (plan.slow_zones[i - 1], plan.slow_zones[i])
       if second.from_m - first.to_m > gap { continue }

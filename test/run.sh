@@ -36,7 +36,7 @@ expect_text err "the plan wasn't saved"
 
 mkdir plans
 expect_exit 0 plan "$example" --step 1000 --out plans/plan.json
-[ ! -s err ]
+[ "$(cat err)" = "wakes: warning: no service has early_s or late_s, so the plan may fail if boats run a few seconds early or late" ]
 
 expect_exit 0 plan "$example" --out plan.json
 expect_text out 'Slow to'
