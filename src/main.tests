@@ -858,6 +858,78 @@ fn two_piers(
   survey
 }
 
+fn rows(measured: [(F64, F64)]) -> List<written.Row> {
+  measured.map(((speed_kmh, height_cm)) => written.Row { speed_kmh, height_cm })
+}
+
+test "when the search with walls finds no plan, the one without them is proposed" with scenarios {
+  var survey = two_piers(7.5, 390, 6.5, "12:02")
+  survey.boats[0].wakes.insert(3, written.Row { speed_kmh: 17.0, height_cm: 36.0 })
+  survey.boats.push(written.Boat {
+    name: "Electric ferry",
+    wakes: rows([(8.0, 4.0), (14.0, 14.0), (17.0, 24.0), (22.0, 20.0)]),
+  })
+
+  survey.services.push(Service {
+    ..survey.services[0],
+    name: "Express",
+    boat: "Electric ferry",
+    speed_kmh: 22.0,
+    stops: ["Temple"],
+    departures: ["12:02"],
+  })
+
+  with_tool(() => {
+    write_file("two.json", json.encode(survey))
+    expect run_command("plan two.json --max-wall 100") == CommandResult {
+      stdout: """
+        Measure           From     To  Minutes added  Calms most
+        Slow to 8 km/h   300 m  450 m   0.68 to 0.72  Temple, 49.9 cm to 6.4 cm
+        Slow to 8 km/h   100 m  200 m   0.45 to 0.48  Market, 47.1 cm to 5.9 cm
+        Slow to 11 km/h    0 m  100 m   0.25 to 0.27  Market, 23.9 cm to 5.9 cm
+        Slow to 11 km/h  200 m  300 m   0.25 to 0.27  Market, 23.8 cm to 5.9 cm
+        Slow to 11 km/h  450 m  550 m   0.25 to 0.27  Temple, 24.1 cm to 6.4 cm
+        Slow to 8 km/h   550 m  600 m   0.23 to 0.24  Temple, 9.0 cm to 6.4 cm
+
+        The plan has 0 m of absorbing wall.
+
+        Service  Minutes added  Minutes in all
+        East              2.09            4.89
+        West              2.09            4.89
+        Express           2.25            4.39
+
+        Highest waves
+        Pier     Limit  Boarding        At  Any time  Verdict
+        Market  7.5 cm    5.9 cm  12:01:14    5.9 cm  ok
+        Temple  6.5 cm    6.4 cm  12:03:41    6.4 cm  ok
+
+        3,600 packets were released. When the last boat left, at 12:06:53,
+        1,884 were traveling, 1,326 had faded and 390 were gone from the canal.
+
+        Every pier meets its limit during boarding.
+
+        """,
+      stderr: margins_warning,
+    }
+  })
+}
+
+test "so is it with no --max-wall, and it's joined and saved as with --max-wall 0" with scenarios {
+  var survey = two_piers(10.0, 390, 11.0, "12:01:27")
+  survey.boats[0].wakes = rows([(8.0, 20.0), (14.0, 22.0), (20.0, 33.0)])
+  survey.half_life_s = 10.0
+  survey.services[0].boarding_s = 10
+  survey.services[1].boarding_s = 2
+  command = "plan two.json --step 100{each("", " --join 300")}"
+  with_tool(() => {
+    write_file("two.json", json.encode(survey))
+    unwalled = run_command("{command} --max-wall 0 --out unwalled.json")
+    expect unwalled.exit_code == 0
+    expect run_command("{command} --out plan.json") == unwalled
+    expect read_file("plan.json") == read_file("unwalled.json")
+  })
+}
+
 test "--join 0 leaves zones apart that don't touch" with scenarios {
   with_tool(() => {
     write_file("two.json", json.encode(two_piers(20.0, 390, 25.0, "12:10")))
