@@ -75,6 +75,13 @@ pub proof fn joining_eases_nothing(survey: Survey, preferences: Preferences, gap
   }
 }
 
+// If a plan is found with no wall allowed, one is found whatever wall is allowed.
+pub proof fn more_wall_loses_no_plan(survey: Survey, preferences: Preferences, join: Meters?) {
+  claim if propose(survey, Preferences { ..preferences, max_wall: 0 }, join) returns _ {
+    not (propose(survey, preferences, join) fails _)
+  }
+}
+
 // Whenever a timetabled boat stands at one of its piers, on any possible day, the waves at each
 // strip of that pier are within its limit.
 spec fn is_calm_at_every_stop(survey: Survey, plan: Plan, traces: [Trace]) -> Bool {
