@@ -28,6 +28,8 @@
 12. `--join` doesn't change or slow down a plan or a report that doesn't use it.
 13. A berth wider than 4 m never looks calmer than the same berth at 4 m. Strips don't change or slow
     down a plan where no berth is wider than that.
+14. If `--max-wall 0` finds a plan, allowing more wall finds one too. The search without walls is only
+    run once the usual one has failed, so it never changes or slows down a plan that the usual one finds.
 
 ## Other rules
 - Both ends of the canal are open. Every trip runs its whole length, along the middle, and its
@@ -59,7 +61,8 @@
   one at a time from the canal's first section, and each is kept if the whole plan then meets every
   limit. Those that were left out are tried again, until no more can be made.
 - When no plan is found, the piers' waves at the search's end are shown, but not its measures, and the
-  `--out` file is left as it was. `--out` can't be the survey.
+  `--out` file is left as it was. They're from the search with the wall that was allowed, and not from
+  the one without. `--out` can't be the survey.
 - An `--out` that ends in a slash counts as a folder. One that can't even be looked up, such as a loop
   of links, also exits with 3 before the search, since it can't be told apart from the survey.
 - The warnings of piers near an end come first, and then those of departures that jump back, each in

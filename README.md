@@ -26,7 +26,7 @@ times. Each service's total follows, and then each pier's waves and the count of
 | Option of `plan` | |
 |-|-|
 | `--out PLAN` | Save the plan, to edit or to pass to `simulate --plan`. If `PLAN` is a folder, or its folder doesn't exist, that's said before the search, with no report. If saving fails later, the report is still printed. Both exit with 3. |
-| `--max-wall METERS` | Build at most this much wall. With 0, it only uses slow zones. Under a tight limit, the search may miss a plan. |
+| `--max-wall METERS` | Build at most this much wall. With 0, it only uses slow zones. If the search finds no plan, with this option or without it, it's run again as with 0, and any plan from that is proposed. If that finds none either, another amount of wall, even a smaller one, may still find a plan. |
 | `--wall-per-minute METERS` | The wall that's worth building to save a minute on the average trip (1000). That's your choice to make. |
 | `--step METERS` | Zones and walls begin and end at multiples of this (50). Half the step takes about four times as long. Under 5 is refused, since shorter walls can pass here and do nothing in a real canal. A plan that's written by hand may have walls of any length. |
 | `--join METERS` | Join slow zones that are at most this far apart, from 0 to 1,000,000, as described below. |
@@ -34,7 +34,8 @@ times. Each service's total follows, and then each pier's waves and the count of
 It exits with 0 if every limit is met, 1 if one isn't or no plan was found, 2 for bad input, and 3 if
 output was lost. For 18 km, 27 piers and 300 trips, `simulate` takes 0.1 s and `plan` two or three
 minutes, on four cores, or about four with piers of 60 m. Margins of two minutes each way add little
-to either. The search takes that long because a quicker one gave dearer plans.
+to either. The search takes that long because a quicker one gave dearer plans. When it has to be run
+again without walls, the whole takes about twice as long.
 
 ## Fewer slow zones
 
@@ -166,6 +167,8 @@ Proved, for every input:
 - **Joining.** `--join` never raises or lifts the speed limit at any meter, and never changes a wall.
   Which zones it joins, that it slows boats no more than it has to, and that it never turns a plan into
   "No plan was found", are only tested.
+- **More wall.** If `--max-wall 0` finds a plan, the same command with more wall, or with no
+  `--max-wall`, never ends with "No plan was found". Which plan it then proposes is only tested.
 - **Files.** Once they're read, the survey's piers, openings, reflections, `wake_s`, services and margins
   are kept unchanged. A plan that's been read is refused exactly when it goes past the canal's end,
   overlaps itself, blocks an opening or needs an unmeasured speed. The plan that's saved is the one that

@@ -56,6 +56,16 @@ pub fn propose(survey: Survey, preferences: Preferences, join: Meters? = none) -
   claim if succeeds { survey.accepts(result) }
   claim if succeeds and preferences.max_wall is some(most) { result.wall_length() <= most }
 
+  search_for_plan(survey, preferences, join) catch stuck {
+    if preferences.max_wall == 0 { fail stuck }
+
+    // Walls can lead the search astray, and a plan without them is within any allowance.
+    search_for_plan(survey, Preferences { ..preferences, max_wall: 0 }, join) catch _ { fail stuck }
+  }
+}
+
+// One search, and the check of what it found.
+fn search_for_plan(survey: Survey, preferences: Preferences, join: Meters?) -> Plan {
   search = Search { survey, preferences, limits: usable_limits(survey) }
   found = search.best_layout().plan()
   plan = if join is some(gap) { search.joined(found, gap) } else { found }
@@ -136,6 +146,7 @@ fn Search.best_layout(self) -> Layout {
 // longer zone changes which boats meet, and a slower boat may make a higher wake.
 fn Search.joined(self, take plan: Plan, gap: Meters) -> Plan {
   claim result.is_as_strict_as(old plan)
+  claim @is_calm(result) == @is_calm(old plan)
 
   if not @is_calm(plan) { return plan }
   all = plan.joined(gap)
@@ -145,6 +156,7 @@ fn Search.joined(self, take plan: Plan, gap: Meters) -> Plan {
 // Makes each join that keeps the plan calm, until none is left. One join can make another safe.
 fn Search.joined_one_by_one(self, take plan: Plan, gap: Meters) -> Plan {
   claim result.is_as_strict_as(old plan)
+  claim if @is_calm(old plan) { @is_calm(result) }
 
   loop {
     count = plan.slow_zones.size
