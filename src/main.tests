@@ -622,6 +622,31 @@ test "a speed outside the measured table is refused, in a timetable or a plan" w
   })
 }
 
+test "sections a meter apart get the same report when the canal is moved by 0.7 m" with scenarios {
+  var survey = market(290, 310, 50.0)
+  survey.services[0].boarding_s = 30
+  survey.sections = each([0.0, 126.5, 127.5, 600.0], [0.7, 127.2, 128.2, 600.7]).map(x => {
+    written.Section { left: [x, 10.0], right: [x, -10.0], depth_m: 2.5 }
+  })
+
+  with_tool(() => {
+    write_file("close.json", json.encode(survey))
+    expect run_command("simulate close.json") == CommandResult {
+      stdout: """
+        Highest waves
+        Pier      Limit  Boarding        At  Any time  Verdict
+        Market  50.0 cm   48.4 cm  12:01:04   48.4 cm  ok
+
+        1,200 packets were released. When the last boat left, at 12:02:18,
+        1,200 were traveling, 0 had faded and 0 were gone from the canal.
+
+        Every pier meets its limit during boarding.
+
+        """,
+    }
+  })
+}
+
 test "a missing file or a wrong command exits with 2" with scenarios {
   with_tool(() => {
     expect run_command("simulate x")
