@@ -1,3 +1,5 @@
+import math { tau }
+import random
 import ./samples { corner, section }
 
 test "places are measured along the middle, and a reach has the average depth of its ends" {
@@ -20,10 +22,34 @@ test "rounding doesn't add up over many sections" {
   expect Canal(List.filled_by(101, i => section(F64(i) * 1.4))).length() == 140
 }
 
+test "sections a meter or more apart keep their places, at any position and heading" (seed: u64) {
+  var rng = random.new(seed)
+  far = [0.0, 1.0, 1.5e6, 9.9e7][rng.below(4)]
+  origin = vec2(far * (2.0 * rng.float() - 1.0), far * (2.0 * rng.float() - 1.0))
+  heading = [0.0, tau * rng.float(), tau * rng.float()][rng.below(3)]
+  (ahead, port) = (vec2(heading.cos(), heading.sin()), vec2(-heading.sin(), heading.cos()))
+
+  // Most are a meter apart, at whole or half meters along the canal.
+  var places: List<F64> = [0.0]
+  for i in 0..100 {
+    places.push(places[i] + [1.0, 1.0, 1.0, 1.0, 1.0, 1.5, 2.0, 100.5][rng.below(8)])
+  }
+
+  half_width = [0.5, 10.0][rng.below(2)]
+  canal = Canal(places.map(place => {
+    middle = origin + ahead.scale(place)
+    (left, right) = (middle + port.scale(half_width), middle - port.scale(half_width))
+    Section { left: [left.x, left.y], right: [right.x, right.y], depth_m: 3.0 }
+  }))
+
+  for i, reach in canal.reaches { expect F64(reach.span.to).is_near(places[i + 1], 0.5) }
+}
+
 test "an outline that isn't a canal is refused" {
   expect Canal([]) fails :too_few_sections
   expect Canal([section(0.0)]) fails :too_few_sections
   expect Canal([section(0.0), section(9.0), section(9.6)]) fails :too_close(2)
+  expect Canal([section(0.0), section(9.5), section(10.4995)]) fails :too_close(2)
   expect Canal([section(50.0), section(0.0)]) fails :not_convex(1)
   expect Canal([section(0.0), section(50.0), section(20.0)]) fails :not_convex(2)
   expect Canal([section(0.0), section(1_000_001.0)]) fails :too_long

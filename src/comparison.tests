@@ -4,7 +4,7 @@ import random
 import ./census { Census }
 import ./drawn
 import ./full_model { Model }
-import ./samples { heights_of, small_json }
+import ./samples { heights_of, market, small_json }
 import ./simulation { simulate }
 import ./survey { Survey }
 import ./written { Strip, Zone }
@@ -60,6 +60,15 @@ test "a whole day of long stops and slowly fading waves matches the full model" 
 
 test "waves that fade within seconds match the full model" {
   compare(bends_json.replace(`"half_life_s": 11`, `"half_life_s": 1`), written.Plan {})
+}
+
+test "a canal with sections a meter apart at a pier matches the full model" {
+  var survey = market(120, 135, 50.0)
+  survey.sections = [0.7, 127.2, 128.2, 200.7].map(x => {
+    written.Section { left: [x, 10.0], right: [x, -10.0], depth_m: 2.5 }
+  })
+
+  compare(json.encode(survey), written.Plan {})
 }
 
 test "a drawn survey matches the full model, under a drawn plan" (seed: u64) {

@@ -113,13 +113,13 @@ fn Model.heights_in(self, berth: Berth) -> List<F64> {
   heights
 }
 
-// How far each section is along the middle of the canal, to the nearest meter.
+// How far each section is along the middle of the canal, to the nearest meter that isn't taken.
 pub fn places(survey: Survey) -> List<Int> {
   middles = survey.sections.map(section => point(section.left).mix(point(section.right), 0.5))
   var length = 0.0, found: List<Int> = [0]
   for i in 1..middles.size {
     length += (middles[i] - middles[i - 1]).length()
-    found.push(whole(length.round()))
+    found.push(max(whole(length.round()), found[i - 1] + 1))
   }
 
   found
