@@ -30,12 +30,17 @@
     down a plan where no berth is wider than that.
 14. If `--max-wall 0` finds a plan, allowing more wall finds one too. The search without walls is only
     run once the usual one has failed, so it never changes or slows down a plan that the usual one finds.
+15. Sections at least a meter apart are never refused as too close, at any map position or heading.
 
 ## Other rules
 - Both ends of the canal are open. Every trip runs its whole length, along the middle, and its
   departure is when it enters. A boat stops level with the middle of a pier.
 - Piers that are level with each other are served one after the other, in the order of `stops`.
 - The time that a meter takes is rounded down to a microsecond.
+- How far apart two sections are is measured between their middles. Each is placed at the nearest whole
+  meter along the canal, and one at a half meter may go either way, but never to the meter of the one
+  before it. A gap that's under a meter by up to a millimeter is let through, unless both sections would
+  be placed at the same meter.
 - The water between two sections is as deep as their average. A berth never reaches past the middle
   of the canal, whatever its `width_m` is.
 - A strip is measured out at the ends of its stretch and at each section, and its edges run straight

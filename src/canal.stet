@@ -63,6 +63,10 @@ pub fn outline_between(start: Crossing, end: Crossing) -> Quad? {
   Quad.of([start.right, end.right, end.left, start.left])
 }
 
+// Two sections that are written a meter apart are at least this far apart once their coordinates
+// have been rounded to floats, anywhere on the map.
+const full_meter = 0.999999
+
 pub fn Canal.new(sections: [Section]) -> Canal {
   var reaches = List<Reach>(), length = 0.0, from: Meters = 0
   for at in 1..sections.size {
@@ -72,9 +76,11 @@ pub fn Canal.new(sections: [Section]) -> Canal {
     length += gap
 
     // Each section is placed at the nearest whole meter, so rounding doesn't add up.
-    to = Meters.of(length.round().to_int() else panic("coordinates are bounded"))
-      else fail OutlineError.too_long
-    if gap < 0.999 or to <= from { fail OutlineError.too_close(at) }
+    nearest = length.round().to_int() else panic("coordinates are bounded")
+    if gap < 0.999 or (gap < full_meter and nearest <= from) { fail OutlineError.too_close(at) }
+
+    // Two that are a meter apart can round to the same one, as 126.5 and 127.49999999999999 do.
+    to = Meters.of(max(nearest, from + 1)) else fail OutlineError.too_long
     outline = outline_between(start, end) else fail OutlineError.not_convex(at)
     if outline.area < 0.999 * gap { fail OutlineError.too_narrow(at) }
     depth = (sections[at - 1].depth_m + sections[at].depth_m) / 2.0
