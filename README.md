@@ -160,8 +160,11 @@ Proved, for every input:
   margins. A pier passes exactly when the waves found for those seconds are all within its limit.
 - **Margins.** No possible day has a wave above a pier's "Any time" height, or above its "Boarding"
   height while a boat stands there. That some day reaches those heights is only tested.
-- **Long piers.** A pier's stretches lie where "The model" says, and the pier's height is never below
-  any of theirs. That it's no higher, and which water each stretch measures, are only tested.
+- **Long and wide piers.** A pier's stretches lie where "The model" says. Each has strips that end 4 m
+  from the wall, 6 m and so on, up to `width_m` or to the first that's found to reach the canal's middle.
+  However wide the berth is, every stretch has the strip by the wall, and the pier's height is never
+  below any strip's. That it's no higher, where the middle is, which water each strip measures, and that
+  a wide berth never looks calmer than it does at 4 m, are only tested.
 - **Minutes.** A trip takes its running time plus its stops. A zone adds exactly the time that a trip
   would save without it, and a service's total is the time that it would save without any zones.
 - **Joining.** `--join` never raises or lifts the speed limit at any meter, and never changes a wall.

@@ -88,7 +88,13 @@ pub fn Pier.strips(self, canal: Canal) -> List<Strip> {
     }
   }
 
+  // However wide the berth is, the 4 m by the wall are judged by themselves.
+  claim every stretch in @stretches() {
+    result.has(Strip { stretch, outer_edge: min(4.0, @width_m) })
+  }
+
   edges = @outer_edges(canal.width_bound(@span()) / 2.0)
+  prove edges[0] == min(4.0, @width_m)
   @stretches().flat_map(stretch => edges.map(outer_edge => Strip { stretch, outer_edge }))
 }
 
