@@ -1,12 +1,7 @@
 # Notes
 
 ## Open questions
-- What should `--join` do when the joined plan would put a pier over its limit? The ticket doesn't say,
-  and it's common: a longer zone changes which boats meet, and a slower boat can make a higher wake.
-  It happens to the example with margins of two minutes and `--join 50`. Rule 4 comes first, so the
-  joins that would break it are left out, with a warning for each, and the exit code is 0. That can leave
-  many zones: without margins, `--join 100` only takes the 18 km canal from 53 to 52. Would you rather
-  have the search slow the boats further until every join holds, or have the run fail?
+None.
 
 ## Rules that must always hold
 1. Every packet is counted once: as traveling, faded or gone from the canal.
@@ -23,7 +18,7 @@
    gives exactly the "Boarding" height.
 9. Margins and `--why` don't change or slow down a report or a plan that doesn't use them.
 10. Joining slow zones never raises or lifts the limit at any meter, and never adds, moves or removes a
-    wall. Rule 4 holds for a joined plan too.
+    wall. Rule 4 holds for a joined plan too, so zones whose join would break a limit stay apart.
 11. The plan that's saved is the plan that's shown.
 12. `--join` doesn't change or slow down a plan or a report that doesn't use it.
 13. A berth wider than 4 m never looks calmer than the same berth at 4 m. Strips don't change or slow
