@@ -19,6 +19,13 @@ code=0
 [ "$code" = 1 ]
 grep -q 'over the limit during boarding at 27 piers' out
 
+# With the widest berths, each of those stretches has strips out to the middle of the canal.
+python3 "$(dirname "$0")/long_canal.py" 500 0 100 > long.json
+code=0
+"$PROGRAM" simulate long.json > out || code=$?
+[ "$code" = 1 ]
+grep -q 'over the limit during boarding at 27 piers' out
+
 # Boats may be two minutes early or late, or as much as is allowed. The packets are counted on time.
 python3 "$(dirname "$0")/long_canal.py" 60 > long.json
 "$PROGRAM" simulate long.json > on_time || [ $? = 1 ]

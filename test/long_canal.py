@@ -1,12 +1,14 @@
 # Prints a made-up survey of the size of Bangkok's Saen Saep line: 18 km of canal with a section every
 # 50 m, 27 piers, and 300 trips in a day. The piers are 20 m long, unless an argument gives a length.
-# A second argument gives the seconds that every boat may run early or late.
+# A second argument gives the seconds that every boat may run early or late, and a third the width
+# of the berths.
 import json
 import math
 import sys
 
 pier_length = int(sys.argv[1]) if len(sys.argv) > 1 else 20
 margin = int(sys.argv[2]) if len(sys.argv) > 2 else 0
+width = int(sys.argv[3]) if len(sys.argv) > 3 else 4
 
 sections, x, y = [], 0.0, 0.0
 for i in range(361):
@@ -24,6 +26,7 @@ piers = [
         "from_m": 300 + 660 * i,
         "to_m": 300 + pier_length + 660 * i,
         "limit_cm": [25, 20, 30][i % 3],
+        "width_m": width,
     }
     for i in range(27)
 ]
