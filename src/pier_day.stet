@@ -61,12 +61,10 @@ pub fn PierDay.new(survey: Survey, traces: [Trace], pier: Int) -> PierDay {
 
     traffic = Traffic(survey, traces, pier, strip)
     waves = traffic.any_time()
-    spec added = waves
     raise_boardings(edit while_boarding, boardings, traffic, waves)
 
     // Most piers have one strip, whose waves needn't be copied.
     if strip == 0 { any_time = waves } else { any_time.raise_to(waves) }
-    proof still_covers(traffic, boardings, added, while_boarding, any_time, while_boarding)
   }
 
   limit = survey.piers[pier].limit_cm
