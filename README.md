@@ -34,8 +34,8 @@ times. Each service's total follows, and then each pier's waves and the count of
 It exits with 0 if every limit is met, 1 if one isn't or no plan was found, 2 for bad input, and 3 if
 output was lost. For 18 km, 27 piers and 300 trips, `simulate` takes 0.1 s and `plan` two or three
 minutes, on four cores, or about four with piers of 60 m. Margins of two minutes each way add little
-to either. The search takes that long because a quicker one gave dearer plans. When it has to be run
-again without walls, the whole takes about twice as long.
+to either, and so do wide berths at piers of 20 m. The search takes that long because a quicker one gave
+dearer plans. When it has to be run again without walls, the whole takes about twice as long.
 
 ## Fewer slow zones
 
@@ -102,14 +102,14 @@ meters along the middle of the canal, from its first section. Left and right are
 | `half_life_s` | The time in which a traveling wave loses half its energy (30). |
 | `wake_s` | How long one wake takes to run past a place (10). |
 
+The four defaults in the last three rows are guesses, so fit them to a gauge at one of your piers. A
+plan file has `slow_zones` (`from_m`, `to_m`, `speed_kmh`) and `absorbing_walls` (`bank`, `from_m`,
+`to_m`).
+
 Both commands warn, on standard error, of each departure that's more than 12 hours before the one listed
 just before it in its service, such as `00:05` after `23:55`. It's still read as written, and neither the
 report nor the exit code changes. Only this is noticed: there's no warning if `00:05` is listed first, or
 belongs to another service.
-
-The four defaults in the last three rows are guesses, so fit them to a gauge at one of your piers. A
-plan file has `slow_zones` (`from_m`, `to_m`, `speed_kmh`) and `absorbing_walls` (`bank`, `from_m`,
-`to_m`).
 
 ## The model
 

@@ -155,7 +155,7 @@ fn run_plan(survey_file: cli.File, options: PlanOptions) -> u8 {
       and warn_of_midnight called
   }
 
-  // Nor is a plan that needs boats on time to the second ever searched for without a warning.
+  // The operator is always told when the plan will count on boats being on time to the second.
   claim before propose(surveyed, _, _) {
     surveyed.has_margins() or warn(warning: no_margins) called
   }

@@ -60,10 +60,10 @@ pub fn Pier.stretches(self) -> List<Span> {
 const strip_meters = 4
 const strip_spacing = 2
 
-// How far from the wall each strip of a stretch ends. They stop once one is past `middle`, since
+// How far from the wall each strip of a stretch ends. They stop once one reaches `middle`, since
 // all that reach the middle of the canal cover the same water.
 fn Pier.outer_edges(self, middle: F64) -> List<F64> {
-  // They're at 4 m, 6 m and so on, and the last is at the berth's own edge or past the middle.
+  // They're at 4 m, 6 m and so on, and the last is at the berth's own edge or reaches the middle.
   claim every i, edge in result { edge == min(F64(4 + 2 * i), @width_m) }
   claim result.last() is some(last) and (last == @width_m or last >= middle)
 
@@ -78,8 +78,8 @@ fn Pier.outer_edges(self, middle: F64) -> List<F64> {
 // The water along one stretch of a pier, in the 4 m up to `outer_edge` from the wall.
 pub data Strip { stretch: Span, outer_edge: F64 }
 
-// Nor is a wide berth judged by its average, but in overlapping strips. They're in order from
-// `from_m`, and then from the wall, which is how --why settles a tie.
+// A wide berth is judged in overlapping strips, since its average can hide rough water. They're in
+// order from `from_m`, and then from the wall, which is how --why settles a tie.
 pub fn Pier.strips(self, canal: Canal) -> List<Strip> {
   // Every stretch has every strip.
   claim every stretch in @stretches() {
