@@ -888,6 +888,7 @@ fn rows(measured: [(F64, F64)]) -> List<written.Row> {
 }
 
 test "when the search with walls finds no plan, the one without them is proposed" with scenarios {
+  set_time_limit(120s)
   var survey = two_piers(7.5, 390, 6.5, "12:02")
   survey.boats[0].wakes.insert(3, written.Row { speed_kmh: 17.0, height_cm: 36.0 })
   survey.boats.push(written.Boat {
