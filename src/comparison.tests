@@ -4,7 +4,7 @@ import random
 import ./census { Census }
 import ./drawn
 import ./full_model { Model }
-import ./samples { heights_of, market, small_json }
+import ./samples { heights_of, market, sections_at, small_json }
 import ./simulation { simulate }
 import ./survey { Survey }
 import ./written { Strip, Zone }
@@ -64,10 +64,7 @@ test "waves that fade within seconds match the full model" {
 
 test "a canal with sections a meter apart at a pier matches the full model" {
   var survey = market(120, 135, 50.0)
-  survey.sections = [0.7, 127.2, 128.2, 200.7].map(x => {
-    written.Section { left: [x, 10.0], right: [x, -10.0], depth_m: 2.5 }
-  })
-
+  survey.sections = sections_at([0.7, 127.2, 128.2, 200.7])
   compare(json.encode(survey), written.Plan {})
 }
 

@@ -4,7 +4,7 @@ import random
 import server/scenarios { CommandResult, check_all_or_nothing, read_file, run_command, write_file }
 import ./drawn
 import ./full_model { Model }
-import ./samples { crossing, market, small_json }
+import ./samples { crossing, market, rows, sections_at, small_json, temple, two_piers }
 import ./written { Service, Strip, Zone }
 
 fn with_tool(scene: fn()) {
@@ -344,14 +344,6 @@ test "when no plan holds for late boats, the table says how the piers do on time
   })
 }
 
-const temple = written.Pier {
-  name: "Temple",
-  bank: "right",
-  from_m: 440,
-  to_m: 460,
-  limit_cm: 30.0,
-}
-
 test "--why names the late boat that meets another" with scenarios {
   var survey = crossing(290, 310, 55.0, "12:00:50")
   survey.piers.push(temple)
@@ -625,10 +617,7 @@ test "a speed outside the measured table is refused, in a timetable or a plan" w
 test "sections a meter apart get the same report when the canal is moved by 0.7 m" with scenarios {
   var survey = market(290, 310, 50.0)
   survey.services[0].boarding_s = 30
-  survey.sections = each([0.0, 126.5, 127.5, 600.0], [0.7, 127.2, 128.2, 600.7]).map(x => {
-    written.Section { left: [x, 10.0], right: [x, -10.0], depth_m: 2.5 }
-  })
-
+  survey.sections = sections_at(each([0.0, 126.5, 127.5, 600.0], [0.7, 127.2, 128.2, 600.7]))
   with_tool(() => {
     write_file("close.json", json.encode(survey))
     expect run_command("simulate close.json") == CommandResult {
@@ -859,32 +848,6 @@ test "whatever fails, the saved plan is the old one or the new one" with scenari
     write_file("plan.json", "\{}")
     check_all_or_nothing("plan canal.json --step 1000 --out plan.json")
   })
-}
-
-// A straight canal of 600 m, where a boat in each direction stops at two piers.
-fn two_piers(
-  market_cm: F64,
-  temple_from: Int,
-  temple_cm: F64,
-  west_leaves: Text,
-) -> written.Survey {
-  var survey = crossing(140, 160, market_cm, west_leaves)
-  survey.piers.push(written.Pier {
-    ..temple,
-    from_m: temple_from,
-    to_m: temple_from + 20,
-    limit_cm: temple_cm,
-  })
-
-  survey.boats[0].wakes.insert(1, written.Row { speed_kmh: 11.0, height_cm: 12.0 })
-  survey.services[0].stops = ["Market", "Temple"]
-  survey.services[1].stops = ["Temple", "Market"]
-  for edit service in survey.services { service.boarding_s = 30 }
-  survey
-}
-
-fn rows(measured: [(F64, F64)]) -> List<written.Row> {
-  measured.map(((speed_kmh, height_cm)) => written.Row { speed_kmh, height_cm })
 }
 
 test "when the search with walls finds no plan, the one without them is proposed" with scenarios {

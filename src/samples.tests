@@ -39,19 +39,22 @@ pub fn small_with(before: Str, after: Str) -> Survey {
   Survey.read(small_json.replace(before, after))
 }
 
+// The sections of a straight canal that's 20 m wide and 2.5 m deep, as the operator writes them.
+pub fn sections_at(places: [F64]) -> List<written.Section> {
+  places.map(x => written.Section { left: [x, 10.0], right: [x, -10.0], depth_m: 2.5 })
+}
+
+// A boat's table, from each speed in km/h and its height in centimeters.
+pub fn rows(measured: [(F64, F64)]) -> List<Row> {
+  measured.map(((speed_kmh, height_cm)) => Row { speed_kmh, height_cm })
+}
+
 // A straight canal of 600 m, where a boat stops at one pier at noon.
 pub fn market(from_m: Int, to_m: Int, limit_cm: F64) -> written.Survey {
-  wakes = [(8.0, 6.0), (14.0, 22.0), (20.0, 33.0)].map(((speed_kmh, height_cm)) => Row {
-    speed_kmh,
-    height_cm,
-  })
-
   written.Survey {
-    sections: [0.0, 600.0].map(x => {
-      written.Section { left: [x, 10.0], right: [x, -10.0], depth_m: 2.5 }
-    }),
+    sections: sections_at([0.0, 600.0]),
     piers: [written.Pier { name: "Market", bank: "left", from_m, to_m, limit_cm }],
-    boats: [Boat { name: "Long boat", wakes }],
+    boats: [Boat { name: "Long boat", wakes: rows([(8.0, 6.0), (14.0, 22.0), (20.0, 33.0)]) }],
     services: [
       Service {
         name: "Local",
@@ -79,6 +82,37 @@ pub fn crossing(from_m: Int, to_m: Int, limit_cm: F64, west_leaves: Text) -> wri
   }
 
   survey.services = [east, west]
+  survey
+}
+
+// A second pier for that canal.
+pub const temple = written.Pier {
+  name: "Temple",
+  bank: "right",
+  from_m: 440,
+  to_m: 460,
+  limit_cm: 30.0,
+}
+
+// The same canal, where a boat in each direction stops at two piers.
+pub fn two_piers(
+  market_cm: F64,
+  temple_from: Int,
+  temple_cm: F64,
+  west_leaves: Text,
+) -> written.Survey {
+  var survey = crossing(140, 160, market_cm, west_leaves)
+  survey.piers.push(written.Pier {
+    ..temple,
+    from_m: temple_from,
+    to_m: temple_from + 20,
+    limit_cm: temple_cm,
+  })
+
+  survey.boats[0].wakes.insert(1, Row { speed_kmh: 11.0, height_cm: 12.0 })
+  survey.services[0].stops = ["Market", "Temple"]
+  survey.services[1].stops = ["Temple", "Market"]
+  for edit service in survey.services { service.boarding_s = 30 }
   survey
 }
 
