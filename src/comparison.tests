@@ -3,7 +3,7 @@ import json
 import random
 import ./census { Census }
 import ./drawn
-import ./full_model { Model }
+import ./full_model { Model, agrees }
 import ./samples { heights_of, market, sections_at, small_json }
 import ./simulation { simulate }
 import ./survey { Survey }
@@ -19,11 +19,9 @@ fn compare(survey_json: Str, plan: written.Plan) {
   for pier, day in simulation.days {
     expect day.boardings.map(window => (window.first, window.last)) == model.boardings[pier]
 
-    // The simulation rounds up to a millimeter. It also drops fractions of a microjoule.
     (heights, simulated) = (model.heights(pier), heights_of(day))
     for second in 0..max(heights.size, simulated.size) {
-      (found, expected) = (F64(simulated.get(second) else 0), heights.get(second) else 0.0)
-      expect expected - 0.25 <= found <= expected + 1.01
+      expect agrees(heights.get(second) else 0.0, F64(simulated.get(second) else 0))
     }
   }
 

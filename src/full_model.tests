@@ -99,6 +99,27 @@ pub fn Model.heights(self, pier: Int) -> List<F64> {
   highest
 }
 
+// The same heights, in just the seconds of the pier's boardings.
+pub fn Model.boarding_heights(self, pier: Int) -> List<F64> {
+  heights = @heights(pier)
+  @boardings[pier].flat_map(((first, last)) => {
+    List.filled_by(last + 1 - first, i => heights.get(first + i) else 0.0)
+  })
+}
+
+// The simulation drops fractions of a microjoule, so its height can be a little under the model's.
+// It also rounds up to a millimeter. Both allowances are in millimeters.
+const most_dropped = 0.25
+const most_rounded_up = 1.01
+
+// Whether the simulation may give `simulated` for a height that the model puts at `modeled`.
+pub fn agrees(modeled: F64, simulated: F64) -> Bool {
+  is_within(modeled, simulated) and simulated <= modeled + most_rounded_up
+}
+
+// Whether the simulation may find that a height of the model's is no more than `limit`.
+pub fn is_within(modeled: F64, limit: F64) -> Bool { modeled - most_dropped <= limit }
+
 fn Model.heights_in(self, berth: Berth) -> List<F64> {
   area = sides(berth.corners.map(corner => corner - berth.corners[0]))
       .sum(((from, to)) => from.cross(to))

@@ -3,7 +3,7 @@ import json
 import random
 import server/scenarios { CommandResult, check_all_or_nothing, read_file, run_command, write_file }
 import ./drawn
-import ./full_model { Model }
+import ./full_model { Model, agrees, is_within }
 import ./samples { crossing, market, rows, sections_at, small_json, temple, two_piers }
 import ./written { Service, Strip, Zone }
 
@@ -1308,15 +1308,9 @@ test "no possible day is rougher than the report, and the day that --why lists i
       worst = listed_day(survey, printed)
       expect heights_shown(simulated(worst, pier.name), pier.name).boarding == shown.boarding
 
-      // The full model agrees, with the same rounding as in comparison.tests.
-      model = Model(worst, plan)
-      heights = model.heights(i)
       var highest = 0.0
-      for (first, last) in model.boardings[i] {
-        for second in first..=last { highest = max(highest, heights.get(second) else 0.0) }
-      }
-
-      expect highest - 0.25 <= 10.0 * shown.boarding <= highest + 1.01
+      for height in Model(worst, plan).boarding_heights(i) { highest = max(highest, height) }
+      expect agrees(highest, 10.0 * shown.boarding)
     }
   })
 }
@@ -1378,13 +1372,7 @@ fn listed_day(survey: written.Survey, printed: Text) -> written.Survey {
 fn expect_calm(survey: written.Survey, plan: written.Plan) {
   model = Model(survey, plan)
   for i, pier in survey.piers {
-    heights = model.heights(i)
-    for (first, last) in model.boardings[i] {
-      // This allows for the same rounding as comparison.tests does.
-      for second in first..=last {
-        expect (heights.get(second) else 0.0) - 0.25 <= 10.0 * pier.limit_cm
-      }
-    }
+    for height in model.boarding_heights(i) { expect is_within(height, 10.0 * pier.limit_cm) }
   }
 }
 
