@@ -1,4 +1,5 @@
-// These tests run the real main on a simulated machine.
+// Runs the real main on a simulated machine, for the tests in commands/. It starts with a
+// survey in canal.json.
 import json
 import random
 import server/scenarios { CommandResult, check_all_or_nothing, read_file, run_command, write_file }
@@ -7,8 +8,26 @@ import ./full_model { Model, agrees, is_within }
 import ./samples { crossing, market, rows, sections_at, small_json, temple, two_piers }
 import ./written { Service, Strip, Zone }
 
-fn with_tool(scene: fn()) {
-  scenarios.run(main, autostart: false, files: [("canal.json", small_json)], scene)
+// Runs one command on a survey. The command can also read `plan`, as plan.json.
+pub fn run_on(survey: written.Survey, command: Str, plan: Str? = none) -> CommandResult {
+  var result: CommandResult? = none
+  with_survey(survey, () => {
+    if plan is some(text) { write_file("plan.json", text) }
+    result = run_command(command)
+  })
+
+  result else panic("the command was run")
+}
+
+// For a test that runs several commands, or looks at the files.
+pub fn with_survey(survey: written.Survey, scene: fn()) {
+  with_survey_json(json.encode(survey), scene)
+}
+
+pub fn with_small_survey(scene: fn()) { with_survey_json(small_json, scene) }
+
+fn with_survey_json(survey: Str, scene: fn()) {
+  scenarios.run(main, autostart: false, files: [("canal.json", survey)], scene)
 }
 
 fn end_warning(pier: Str) -> Text {
@@ -20,7 +39,7 @@ const margins_warning = "wakes: warning: no service has early_s or late_s, so th
   + "boats run a few seconds early or late\n"
 
 test "simulate shows each pier's waves, and exits with 1 if one is over its limit" with scenarios {
-  with_tool(() => {
+  with_small_survey(() => {
     expect run_command("simulate canal.json") == CommandResult {
       exit_code: 1,
       stdout: """
@@ -41,135 +60,11 @@ test "simulate shows each pier's waves, and exits with 1 if one is over its limi
 }
 
 test "simulate tries a plan that the operator wrote" with scenarios {
-  with_tool(() => {
+  with_small_survey(() => {
     write_file("slow.json", `{"slow_zones": [{"from_m": 0, "to_m": 301, "speed_kmh": 8}]}`)
     result = run_command("simulate canal.json --plan slow.json")
     expect result.exit_code == 0
     expect result.stdout.ends_with("Every pier meets its limit during boarding.\n")
-  })
-}
-
-test "a long pier is over its limit if one stretch of it is" with scenarios {
-  with_tool(() => {
-    write_file("long.json", json.encode(market(270, 330, 40.0)))
-    expect run_command("simulate long.json") == CommandResult {
-      exit_code: 1,
-      stdout: """
-        Highest waves
-        Pier      Limit  Boarding        At  Any time  Verdict
-        Market  40.0 cm   49.4 cm  12:01:00   49.4 cm  OVER
-
-        1,200 packets were released. When the last boat left, at 12:02:28,
-        1,186 were traveling, 14 had faded and 0 were gone from the canal.
-
-        Waves are over the limit during boarding at 1 pier.
-
-        """,
-    }
-  })
-}
-
-test "a long pier's last stretch ends where the pier does" with scenarios {
-  var survey = market(288, 313, 47.0)
-  survey.services[0].direction = "inbound"
-  with_tool(() => {
-    write_file("long.json", json.encode(survey))
-    expect run_command("simulate long.json") == CommandResult {
-      exit_code: 1,
-      stdout: """
-        Highest waves
-        Pier      Limit  Boarding        At  Any time  Verdict
-        Market  47.0 cm   49.1 cm  12:01:03   49.1 cm  OVER
-
-        1,200 packets were released. When the last boat left, at 12:02:28,
-        1,188 were traveling, 12 had faded and 0 were gone from the canal.
-
-        Waves are over the limit during boarding at 1 pier.
-
-        """,
-    }
-  })
-}
-
-test "a plan that calms only part of a long pier doesn't pass" with scenarios {
-  with_tool(() => {
-    write_file("long.json", json.encode(market(270, 330, 28.0)))
-    write_file("part.json", json.encode(written.Plan {
-      slow_zones: [Zone { from_m: 250, to_m: 350, speed_kmh: 14.0 }],
-      absorbing_walls: [Strip { bank: "left", from_m: 300, to_m: 350 }],
-    }))
-
-    expect run_command("simulate long.json --plan part.json") == CommandResult {
-      exit_code: 1,
-      stdout: """
-        Highest waves
-        Pier      Limit  Boarding        At  Any time  Verdict
-        Market  28.0 cm   39.5 cm  12:01:04   39.5 cm  OVER
-
-        1,200 packets were released. When the last boat left, at 12:02:35,
-        903 were traveling, 297 had faded and 0 were gone from the canal.
-
-        Waves are over the limit during boarding at 1 pier.
-
-        """,
-    }
-  })
-}
-
-test "a wide berth is over its limit if one strip of it is" with scenarios {
-  var survey = market(290, 310, 46.0)
-  survey.piers[0].width_m = 10.0
-  survey.services[0].boarding_s = 30
-  with_tool(() => {
-    write_file("wide.json", json.encode(survey))
-    expect run_command("simulate wide.json") == CommandResult {
-      exit_code: 1,
-      stdout: """
-        Highest waves
-        Pier      Limit  Boarding        At  Any time  Verdict
-        Market  46.0 cm   48.5 cm  12:01:04   48.5 cm  OVER
-
-        1,200 packets were released. When the last boat left, at 12:02:18,
-        1,200 were traveling, 0 had faded and 0 were gone from the canal.
-
-        Waves are over the limit during boarding at 1 pier.
-
-        """,
-    }
-  })
-}
-
-test "a berth's last strip ends at its width, or at the middle of the canal" with scenarios {
-  (width_m, exit_code, row, verdict) = each(
-    (9.0, 0, "42.8 cm  12:01:04   50.7 cm  ok", "Every pier meets its limit during boarding."),
-    (
-      100.0,
-      1,
-      "43.6 cm  12:01:04   51.2 cm  OVER",
-      "Waves are over the limit during boarding at 1 pier.",
-    ),
-  )
-
-  var survey = crossing(290, 310, 43.0, "12:00:09")
-  survey.piers[0].width_m = width_m
-  for edit service in survey.services { service.boarding_s = 10 }
-  with_tool(() => {
-    write_file("wide.json", json.encode(survey))
-    write_file("plan.json", `{"absorbing_walls": [{"bank": "left", "from_m": 200, "to_m": 400}]}`)
-    expect run_command("simulate wide.json --plan plan.json") == CommandResult {
-      exit_code,
-      stdout: """
-        Highest waves
-        Pier      Limit  Boarding        At  Any time  Verdict
-        Market  43.0 cm   {row}
-
-        2,400 packets were released. When the last boat left, at 12:01:58,
-        1,677 were traveling, 717 had faded and 6 were gone from the canal.
-
-        {verdict}
-
-        """,
-    }
   })
 }
 
@@ -178,7 +73,7 @@ test "--why takes the roughest strip of a long and wide berth" with scenarios {
   survey.piers[0].width_m = 7.0
   survey.services[1] = Service { ..survey.services[1], stops: ["Market"], early_s: 60, late_s: 60 }
   for edit service in survey.services { service.boarding_s = 30 }
-  with_tool(() => {
+  with_small_survey(() => {
     write_file("wide.json", json.encode(survey))
     expect run_command("simulate wide.json --why Market") == CommandResult {
       exit_code: 1,
@@ -205,7 +100,7 @@ test "--why takes the roughest strip of a long and wide berth" with scenarios {
 test "a boat that leaves after midnight meets the evening's last one" with scenarios {
   var survey = market(290, 310, 50.0)
   survey.services[0].departures = ["23:59:50", "24:00:05"]
-  with_tool(() => {
+  with_small_survey(() => {
     write_file("night.json", json.encode(survey))
     expect run_command("simulate night.json") == CommandResult {
       exit_code: 1,
@@ -239,7 +134,7 @@ test "a boat at 00:00:10 after one at 23:59:55 gets a warning, and the usual rep
     departures: ["23:59:55", "00:00:10"],
   }
 
-  with_tool(() => {
+  with_small_survey(() => {
     write_file("night.json", json.encode(survey))
     expect run_command("simulate night.json") == CommandResult {
       stdout: """
@@ -261,7 +156,7 @@ test "a boat at 00:00:10 after one at 23:59:55 gets a warning, and the usual rep
 test "a departure is refused from 48:00" with scenarios {
   var survey = market(290, 310, 50.0)
   survey.services[0].departures = ["47:59:59", "48:00"]
-  with_tool(() => {
+  with_small_survey(() => {
     write_file("late.json", json.encode(survey))
     expect run_command("simulate late.json") == CommandResult {
       exit_code: 2,
@@ -274,7 +169,7 @@ test "a departure is refused from 48:00" with scenarios {
 test "a boat's own wake moves with it, however wide its margins are" with scenarios {
   var survey = market(290, 310, 45.0)
   survey.services[0] = Service { ..survey.services[0], boarding_s: 2, early_s: 1800, late_s: 1800 }
-  with_tool(() => {
+  with_small_survey(() => {
     write_file("boats.json", json.encode(survey))
     expect run_command("simulate boats.json") == CommandResult {
       stdout: """
@@ -297,7 +192,7 @@ test "plan slows boats that only meet when one is late" with scenarios {
   survey.boats[0].wakes.remove(0)
   survey.services[1].stops = ["Market"]
   for edit service in survey.services { service.late_s = 120 }
-  with_tool(() => {
+  with_small_survey(() => {
     write_file("boats.json", json.encode(survey))
     expect run_command("plan boats.json --max-wall 0 --step 600") == CommandResult {
       stdout: """
@@ -328,7 +223,7 @@ test "when no plan holds for late boats, the table says how the piers do on time
   var survey = crossing(290, 310, 55.0, "12:00:50")
   survey.boats[0].wakes.remove_range(0, 2)
   survey.services[0].late_s = 45
-  with_tool(() => {
+  with_small_survey(() => {
     write_file("boats.json", json.encode(survey))
     expect run_command("plan boats.json --max-wall 0") == CommandResult {
       exit_code: 1,
@@ -348,7 +243,7 @@ test "--why names the late boat that meets another" with scenarios {
   var survey = crossing(290, 310, 55.0, "12:00:50")
   survey.piers.push(temple)
   survey.services[0].late_s = 45
-  with_tool(() => {
+  with_small_survey(() => {
     write_file("boats.json", json.encode(survey))
     expect run_command("simulate boats.json --why Market") == CommandResult {
       exit_code: 1,
@@ -381,7 +276,7 @@ test "each departure of a service moves by itself, and may leave before midnight
     early_s: 150,
   }
 
-  with_tool(() => {
+  with_small_survey(() => {
     write_file("boats.json", json.encode(survey))
     expect run_command("simulate boats.json --why Market") == CommandResult {
       exit_code: 1,
@@ -410,7 +305,7 @@ test "--why puts the boat that's boarding first, at a long pier under a plan" wi
   var survey = crossing(270, 330, 50.0, "12:01")
   survey.services[0] = Service { ..survey.services[0], stops: [], early_s: 60, late_s: 60 }
   survey.services[1] = Service { ..survey.services[1], stops: ["Market"], late_s: 20 }
-  with_tool(() => {
+  with_small_survey(() => {
     write_file("boats.json", json.encode(survey))
     write_file("plan.json", json.encode(written.Plan {
       slow_zones: [Zone { from_m: 200, to_m: 300, speed_kmh: 14.0 }],
@@ -442,7 +337,7 @@ test "--why puts the boat that's boarding first, at a long pier under a plan" wi
 test "--why works without margins, and leaves out a boat whose wake has gone" with scenarios {
   var survey = crossing(290, 310, 60.0, "12:30:05")
   survey.services[0].departures = ["12:00", "12:30"]
-  with_tool(() => {
+  with_small_survey(() => {
     write_file("boats.json", json.encode(survey))
     expect run_command("simulate boats.json --why Market") == CommandResult {
       exit_code: 1,
@@ -470,7 +365,7 @@ test "--why says when no boat stops at its pier" with scenarios {
   var survey = market(290, 310, 55.0)
   survey.piers.push(temple)
   survey.services[0].early_s = 1
-  with_tool(() => {
+  with_small_survey(() => {
     write_file("boats.json", json.encode(survey))
     expect run_command("simulate boats.json --why Temple") == CommandResult {
       stdout: """
@@ -493,7 +388,7 @@ test "--why says when no boat stops at its pier" with scenarios {
 
 test "a --why that names no pier is refused, with no report or warning" with scenarios {
   name = each("Palace", "market", "Out")
-  with_tool(() => {
+  with_small_survey(() => {
     expect run_command("simulate canal.json --why {name}")
       == CommandResult { exit_code: 2, stderr: "wakes: --why: no pier is named \"{name}\"\n" }
   })
@@ -502,7 +397,7 @@ test "a --why that names no pier is refused, with no report or warning" with sce
 test "a margin over 1,800 s is refused" with scenarios {
   var survey = market(290, 310, 55.0)
   survey.services[0].late_s = 1801
-  with_tool(() => {
+  with_small_survey(() => {
     write_file("late.json", json.encode(survey))
     expect run_command("simulate late.json") == CommandResult {
       exit_code: 2,
@@ -512,7 +407,7 @@ test "a margin over 1,800 s is refused" with scenarios {
 }
 
 test "a pier at an end of the survey gets a warning, and the usual report" with scenarios {
-  with_tool(() => {
+  with_small_survey(() => {
     write_file("terminal.json", json.encode(market(0, 20, 30.0)))
     expect run_command("simulate terminal.json") == CommandResult {
       stdout: """
@@ -549,7 +444,7 @@ test "both commands warn of just the piers that come within 100 m of an end, in 
 
   command = ["simulate piers.json", "plan piers.json --step 1000"][rng.below(2)]
   if command.starts_with("plan") { warnings.add(margins_warning) }
-  with_tool(() => {
+  with_small_survey(() => {
     write_file("piers.json", json.encode(survey))
     expect run_command(command).stderr == warnings
   })
@@ -575,7 +470,7 @@ test "both commands warn of just the departures that jump back over 12 hours, in
 
   survey.half_life_s = 1.0
   command = ["simulate night.json", "plan night.json --step 1000 --max-wall 0"][rng.below(2)]
-  with_tool(() => {
+  with_small_survey(() => {
     write_file("night.json", json.encode(survey))
     expect run_command(command).stderr == warnings
   })
@@ -592,7 +487,7 @@ test "a run that's refused gives no warning" with scenarios {
     "plan night.json --step 1",
   )
 
-  with_tool(() => {
+  with_small_survey(() => {
     write_file("night.json", json.encode(survey))
     result = run_command(command)
     expect result.exit_code >= 2 and not result.stderr.contains("warning")
@@ -600,7 +495,7 @@ test "a run that's refused gives no warning" with scenarios {
 }
 
 test "a speed outside the measured table is refused, in a timetable or a plan" with scenarios {
-  with_tool(() => {
+  with_small_survey(() => {
     write_file("fast.json", small_json.replace(`"speed_kmh": 16`, `"speed_kmh": 25`))
     expect run_command("simulate fast.json") == CommandResult {
       exit_code: 2,
@@ -618,7 +513,7 @@ test "sections a meter apart get the same report when the canal is moved by 0.7 
   var survey = market(290, 310, 50.0)
   survey.services[0].boarding_s = 30
   survey.sections = sections_at(each([0.0, 126.5, 127.5, 600.0], [0.7, 127.2, 128.2, 600.7]))
-  with_tool(() => {
+  with_small_survey(() => {
     write_file("close.json", json.encode(survey))
     expect run_command("simulate close.json") == CommandResult {
       stdout: """
@@ -637,7 +532,7 @@ test "sections a meter apart get the same report when the canal is moved by 0.7 
 }
 
 test "a missing file or a wrong command exits with 2" with scenarios {
-  with_tool(() => {
+  with_small_survey(() => {
     expect run_command("simulate x")
       == CommandResult { exit_code: 2, stderr: "wakes: x: no such file or folder\n" }
     expect run_command("sail").exit_code == 2
@@ -647,7 +542,7 @@ test "a missing file or a wrong command exits with 2" with scenarios {
 
 test "plan shows its measures with their minutes, and saves a plan that simulate passes"
     with scenarios {
-  with_tool(() => {
+  with_small_survey(() => {
     proposed = run_command("plan canal.json --out plan.json")
     expect proposed == CommandResult {
       stdout: """
@@ -687,7 +582,7 @@ test "a plan without margins gets a warning, and the usual report" with scenario
   var survey = market(290, 310, 20.0)
   survey.boats[0].wakes.insert(1, written.Row { speed_kmh: 11.0, height_cm: 12.0 })
   survey.services[0] = Service { ..survey.services[0], name: "East", boarding_s: 30 }
-  with_tool(() => {
+  with_small_survey(() => {
     write_file("market.json", json.encode(survey))
     expect run_command("plan market.json --max-wall 0") == CommandResult {
       stdout: """
@@ -722,7 +617,7 @@ test "only plan warns of margins, once and last, and just when no service has an
   (service, early_s, late_s) = each((0, 0, 0), (0, 1, 0), (0, 0, 1), (1, 1, 0), (1, 0, 1800))
   survey.services[service] = Service { ..survey.services[service], early_s, late_s }
   others = end_warning("Market") + midnight_warning("West", "01:00:00")
-  with_tool(() => {
+  with_small_survey(() => {
     write_file("boats.json", json.encode(survey))
     expect run_command("simulate boats.json").stderr == others
     expect run_command("plan boats.json --step 1000").stderr
@@ -731,7 +626,7 @@ test "only plan warns of margins, once and last, and just when no service has an
 }
 
 test "plan's options reach the search" with scenarios {
-  with_tool(() => {
+  with_small_survey(() => {
     expect run_command("plan canal.json --max-wall 0").stdout.contains("has 0 m of absorbing wall")
     expect run_command("plan canal.json --wall-per-minute 1").stdout.contains("has 0 m of")
     expect run_command("plan canal.json --max-wall 0 --step 1000").stdout.contains("0 m  301 m")
@@ -740,7 +635,7 @@ test "plan's options reach the search" with scenarios {
 }
 
 test "a --step under 5 is refused" with scenarios {
-  with_tool(() => {
+  with_small_survey(() => {
     write_file("market.json", json.encode(market(290, 310, 50.0)))
     expect run_command("plan market.json --step {each(1..5)}")
       == CommandResult { exit_code: 2, stderr: "wakes: --step must be 5 to 1000000 (see --help)\n" }
@@ -749,7 +644,7 @@ test "a --step under 5 is refused" with scenarios {
 }
 
 test "a plan that's written by hand may have a wall of 1 m" with scenarios {
-  with_tool(() => {
+  with_small_survey(() => {
     write_file("market.json", json.encode(market(290, 310, 50.0)))
     write_file("panel.json", `{"absorbing_walls": [{"bank": "left", "from_m": 295, "to_m": 296}]}`)
     expect run_command("simulate market.json --plan panel.json").exit_code == 0
@@ -757,7 +652,7 @@ test "a plan that's written by hand may have a wall of 1 m" with scenarios {
 }
 
 test "a calm canal is said to need nothing" with scenarios {
-  with_tool(() => {
+  with_small_survey(() => {
     write_file("calm.json", small_json.replace(`"limit_cm": `, `"limit_cm": 1`))
     result = run_command("plan calm.json")
     expect result.exit_code == 0 and result.stdout.starts_with("No slow zones or absorbing walls")
@@ -765,7 +660,7 @@ test "a calm canal is said to need nothing" with scenarios {
 }
 
 test "when no plan is found, nothing is proposed or saved" with scenarios {
-  with_tool(() => {
+  with_small_survey(() => {
     write_file("strict.json", small_json.replace(`"limit_cm": 18`, `"limit_cm": 1`))
     result = run_command("plan strict.json --out plan.json")
     expect result.exit_code == 1 and result.stdout.starts_with("No plan was found")
@@ -775,7 +670,7 @@ test "when no plan is found, nothing is proposed or saved" with scenarios {
 }
 
 test "a plan never overwrites its survey, and one that can't be saved exits with 3" with scenarios {
-  with_tool(() => {
+  with_small_survey(() => {
     expect run_command("plan canal.json --out ./canal.json")
       == CommandResult { exit_code: 2, stderr: "wakes: --out would overwrite the survey\n" }
     expect read_file("canal.json") == small_json
@@ -785,7 +680,7 @@ test "a plan never overwrites its survey, and one that can't be saved exits with
 
 test "an --out in a missing folder is refused, before a search that would find nothing"
     with scenarios {
-  with_tool(() => {
+  with_small_survey(() => {
     write_file("strict.json", json.encode(market(290, 310, 1.0)))
     expect run_command("plan strict.json --out nodir/plan.json") == CommandResult {
       exit_code: 3,
@@ -807,7 +702,7 @@ test "an --out that's a folder, or isn't in one, is refused however it's written
     ("plans/old.json/plan.json", "its folder doesn't exist"),
   )
 
-  with_tool(() => {
+  with_small_survey(() => {
     write_file("plans/old.json", "\{}")
     write_file("market.json", json.encode(market(290, 310, each(1.0, 500.0))))
     expect run_command("plan market.json --step 1000 --out {out}")
@@ -816,7 +711,7 @@ test "an --out that's a folder, or isn't in one, is refused however it's written
 }
 
 test "an --out in another folder is saved, or left alone when there's no plan" with scenarios {
-  with_tool(() => {
+  with_small_survey(() => {
     write_file("plans/old.json", "old")
     write_file("strict.json", json.encode(market(290, 310, 1.0)))
     out = each("plans/old.json", "plans/new.json", "plans/../new.json")
@@ -829,7 +724,7 @@ test "an --out in another folder is saved, or left alone when there's no plan" w
 }
 
 test "a plan that can't be saved is still shown in full" with scenarios {
-  with_tool(() => {
+  with_small_survey(() => {
     shown = run_command("plan canal.json --step 1000")
     write_file("plan.json", "\{}")
     scenarios.set_disk_fault(:full)
@@ -844,7 +739,7 @@ test "a plan that can't be saved is still shown in full" with scenarios {
 }
 
 test "whatever fails, the saved plan is the old one or the new one" with scenarios {
-  with_tool(() => {
+  with_small_survey(() => {
     write_file("plan.json", "\{}")
     check_all_or_nothing("plan canal.json --step 1000 --out plan.json")
   })
@@ -868,7 +763,7 @@ test "when the search with walls finds no plan, the one without them is proposed
     departures: ["12:02"],
   })
 
-  with_tool(() => {
+  with_small_survey(() => {
     write_file("two.json", json.encode(survey))
     expect run_command("plan two.json --max-wall 100") == CommandResult {
       stdout: """
@@ -910,7 +805,7 @@ test "so is it with no --max-wall, and it's joined and saved as with --max-wall 
   survey.services[0].boarding_s = 10
   survey.services[1].boarding_s = 2
   command = "plan two.json --step 100{each("", " --join 300")}"
-  with_tool(() => {
+  with_small_survey(() => {
     write_file("two.json", json.encode(survey))
     unwalled = run_command("{command} --max-wall 0 --out unwalled.json")
     expect unwalled.exit_code == 0
@@ -920,7 +815,7 @@ test "so is it with no --max-wall, and it's joined and saved as with --max-wall 
 }
 
 test "--join 0 leaves zones apart that don't touch" with scenarios {
-  with_tool(() => {
+  with_small_survey(() => {
     write_file("two.json", json.encode(two_piers(20.0, 390, 25.0, "12:10")))
     expect run_command("plan two.json --max-wall 0 --join 0") == CommandResult {
       stdout: """
@@ -951,7 +846,7 @@ test "--join 0 leaves zones apart that don't touch" with scenarios {
 }
 
 test "--join shows and saves the joined plan" with scenarios {
-  with_tool(() => {
+  with_small_survey(() => {
     write_file("two.json", json.encode(two_piers(20.0, 390, 25.0, "12:10")))
     expect run_command("plan two.json --max-wall 0 --join 50 --out plan.json") == CommandResult {
       stdout: """
@@ -998,7 +893,7 @@ test "--join shows and saves the joined plan" with scenarios {
 test "--join joins across a gap of just its length, with walls and margins" with scenarios {
   var survey = two_piers(25.0, 440, 12.0, "12:01")
   for edit service in survey.services { service = Service { ..service, early_s: 60, late_s: 60 } }
-  with_tool(() => {
+  with_small_survey(() => {
     write_file("two.json", json.encode(survey))
     expect run_command("plan two.json --join 199") == CommandResult {
       stdout: """
@@ -1058,7 +953,7 @@ test "--join joins across a gap of just its length, with walls and margins" with
 }
 
 test "--join changes nothing when no measures are needed" with scenarios {
-  with_tool(() => {
+  with_small_survey(() => {
     write_file("two.json", json.encode(two_piers(90.0, 390, 90.0, "12:10")))
     expect run_command("plan two.json --join 1000000") == CommandResult {
       stdout: """
@@ -1081,7 +976,7 @@ test "--join changes nothing when no measures are needed" with scenarios {
 }
 
 test "--join changes nothing when no plan is found" with scenarios {
-  with_tool(() => {
+  with_small_survey(() => {
     write_file("two.json", json.encode(two_piers(1.0, 390, 25.0, "12:10")))
     expect run_command("plan two.json --max-wall 0 --join 100") == CommandResult {
       exit_code: 1,
@@ -1105,7 +1000,7 @@ fn join_warning(first: Str, second: Str) -> Text {
 }
 
 test "a join that would put a pier over its limit is left out, with a warning" with scenarios {
-  with_tool(() => {
+  with_small_survey(() => {
     write_file("two.json", json.encode(two_piers(40.0, 390, 35.0, "12:02")))
     write_file("joined.json", `{"slow_zones": [{"from_m": 100, "to_m": 450, "speed_kmh": 14}]}`)
     expect run_command("simulate two.json --plan joined.json").exit_code == 1
@@ -1131,7 +1026,7 @@ fn saved_zones(path: Str) -> Text {
 }
 
 test "joins are all made if they're calm together, though none is calm alone" with scenarios {
-  with_tool(() => {
+  with_small_survey(() => {
     write_file("two.json", json.encode(two_piers(15.0, 340, 16.0, "12:01:05")))
     _ = run_command("plan two.json --max-wall 0 --out usual.json")
     expect saved_zones("usual.json") == "0-50 at 14, 50-450 at 11, 450-500 at 14"
@@ -1143,7 +1038,7 @@ test "joins are all made if they're calm together, though none is calm alone" wi
 
 // The first join here is only calm after the last two.
 test "when joins aren't calm together, as many are made as can be, one by one" with scenarios {
-  with_tool(() => {
+  with_small_survey(() => {
     write_file("two.json", json.encode(two_piers(20.0, 390, 22.0, "12:01:30")))
     _ = run_command("plan two.json --max-wall 0 --out usual.json")
     expect saved_zones("usual.json")
@@ -1168,7 +1063,7 @@ test "a drawn --join is calm, eases nothing, and leaves out only what it has to"
   survey.services[0].late_s = [0, 0, 5, 60][rng.below(4)]
   options = "--step {50 + rng.below(30)} --max-wall {[0, 0, 100][rng.below(3)]}"
   gap = [0, rng.below(300), 1_000_000][rng.below(3)]
-  with_tool(() => {
+  with_small_survey(() => {
     write_file("two.json", json.encode(survey))
     expect run_command("plan two.json {options} --out usual.json").exit_code == 0
     proposed = run_command("plan two.json {options} --join {gap} --out plan.json")
@@ -1233,14 +1128,14 @@ fn joined_where(plan: written.Plan, is_joined: fn(Zone, Zone) -> Bool) -> writte
 }
 
 test "a --join that isn't whole meters from 0 to 1,000,000 is refused" with scenarios {
-  with_tool(() => {
+  with_small_survey(() => {
     result = run_command("plan canal.json --join {each("1000001", "-1", "1.5", "1e3", "far", "")}")
     expect result.exit_code == 2 and result.stdout == "" and result.stderr.contains("--join")
   })
 }
 
 test "only plan takes --join" with scenarios {
-  with_tool(() => {
+  with_small_survey(() => {
     expect run_command("plan --help").stdout.contains("--join METERS")
     result = run_command("simulate canal.json --join 0")
     expect result.exit_code == 2 and result.stdout == "" and result.stderr.contains("--join")
@@ -1255,7 +1150,7 @@ test "a drawn survey's plan can be carried out, calms every boarding and shows i
   step = 10 + rng.below(40)
   max_wall = [0, rng.below(100), 1000][rng.below(3)]
   options = "--step {step} --max-wall {max_wall} --wall-per-minute {[1, 300, 5000][rng.below(3)]}"
-  with_tool(() => {
+  with_small_survey(() => {
     write_file("drawn.json", json.encode(survey))
     proposed = run_command("plan drawn.json --out plan.json {options}")
     if proposed.stdout.starts_with("No plan was found") {
@@ -1292,7 +1187,7 @@ test "no possible day is rougher than the report, and the day that --why lists i
   var survey = drawn.survey(edit rng, 1800)
   drawn.give_margins(edit rng, edit survey)
   plan = drawn.plan(edit rng, survey)
-  with_tool(() => {
+  with_small_survey(() => {
     write_file("plan.json", json.encode(plan))
     for i, pier in survey.piers {
       printed = simulated(survey, pier.name)
@@ -1320,7 +1215,7 @@ test "a plan for boats that run early or late calms their worst day, and others"
   var rng = random.new(seed)
   var survey = drawn.survey(edit rng, 1800)
   drawn.give_margins(edit rng, edit survey)
-  with_tool(() => {
+  with_small_survey(() => {
     write_file("drawn.json", json.encode(survey))
     proposed = run_command("plan drawn.json --out plan.json --step {10 + rng.below(40)}")
     if proposed.stdout.starts_with("No plan was found") {
