@@ -3,6 +3,7 @@
 import json
 import random
 import server/scenarios { CommandResult, check_all_or_nothing, read_file, run_command, write_file }
+import ./commands/warning_lines { end_warning, join_warning, margins_warning }
 import ./drawn
 import ./full_model { Model, agrees, is_within }
 import ./samples { crossing, market, rows, sections_at, small_json, temple, two_piers }
@@ -29,14 +30,6 @@ pub fn with_small_survey(scene: fn()) { with_survey_json(small_json, scene) }
 fn with_survey_json(survey: Str, scene: fn()) {
   scenarios.run(main, autostart: false, files: [("canal.json", survey)], scene)
 }
-
-fn end_warning(pier: Str) -> Text {
-  "wakes: warning: {pier} is less than 100 m from an end of the survey, so its waves may be shown "
-    + "too low\n"
-}
-
-const margins_warning = "wakes: warning: no service has early_s or late_s, so the plan may fail if "
-  + "boats run a few seconds early or late\n"
 
 test "simulate shows each pier's waves, and exits with 1 if one is over its limit" with scenarios {
   with_small_survey(() => {
@@ -115,40 +108,6 @@ test "a boat that leaves after midnight meets the evening's last one" with scena
         Waves are over the limit during boarding at 1 pier.
 
         """,
-    }
-  })
-}
-
-fn midnight_warning(service: Str, departure: Str) -> Text {
-  "wakes: warning: {service} leaves at {departure}, over 12 hours before the departure listed before "
-    + "it; hours from 24 mean the next day\n"
-}
-
-test "a boat at 00:00:10 after one at 23:59:55 gets a warning, and the usual report"
-    with scenarios {
-  var survey = market(290, 310, 50.0)
-  survey.services[0] = Service {
-    ..survey.services[0],
-    name: "East",
-    boarding_s: 30,
-    departures: ["23:59:55", "00:00:10"],
-  }
-
-  with_small_survey(() => {
-    write_file("night.json", json.encode(survey))
-    expect run_command("simulate night.json") == CommandResult {
-      stdout: """
-        Highest waves
-        Pier      Limit  Boarding        At  Any time  Verdict
-        Market  50.0 cm   48.5 cm  24:00:59   48.5 cm  ok
-
-        2,400 packets were released. When the last boat left, at 24:02:13,
-        1,200 were traveling, 564 had faded and 636 were gone from the canal.
-
-        Every pier meets its limit during boarding.
-
-        """,
-      stderr: midnight_warning("East", "00:00:10"),
     }
   })
 }
@@ -406,94 +365,6 @@ test "a margin over 1,800 s is refused" with scenarios {
   })
 }
 
-test "a pier at an end of the survey gets a warning, and the usual report" with scenarios {
-  with_small_survey(() => {
-    write_file("terminal.json", json.encode(market(0, 20, 30.0)))
-    expect run_command("simulate terminal.json") == CommandResult {
-      stdout: """
-        Highest waves
-        Pier      Limit  Boarding        At  Any time  Verdict
-        Market  30.0 cm   27.1 cm  12:00:10   27.1 cm  ok
-
-        1,200 packets were released. When the last boat left, at 12:02:28,
-        1,192 were traveling, 8 had faded and 0 were gone from the canal.
-
-        Every pier meets its limit during boarding.
-
-        """,
-      stderr: end_warning("Market"),
-    }
-  })
-}
-
-test "both commands warn of just the piers that come within 100 m of an end, in order" (seed: u64)
-    with scenarios {
-  var rng = random.new(seed), survey = market(0, 20, [1.0, 500.0][rng.below(2)]), warnings = ""
-  for name in ["ท่าเรือ", "Wat Saket", "Bobae", "Asok"] {
-    (size, gap) = (1 + rng.below(60), [0, 99, 100, 101, rng.below(300)][rng.below(5)])
-    from_m = [gap, 600 - gap - size][rng.below(2)]
-    survey.piers.push(written.Pier { ..survey.piers[0], name, from_m, to_m: from_m + size })
-  }
-
-  rng.shuffle(edit survey.piers)
-  for pier in survey.piers {
-    if [pier.from_m, pier.to_m].any(place => place < 100 or 600 - place < 100) {
-      warnings.add(end_warning(pier.name))
-    }
-  }
-
-  command = ["simulate piers.json", "plan piers.json --step 1000"][rng.below(2)]
-  if command.starts_with("plan") { warnings.add(margins_warning) }
-  with_small_survey(() => {
-    write_file("piers.json", json.encode(survey))
-    expect run_command(command).stderr == warnings
-  })
-}
-
-test "both commands warn of just the departures that jump back over 12 hours, in order" (seed: u64)
-    with scenarios {
-  var rng = random.new(seed), survey = market(0, 20, [1.0, 500.0][rng.below(2)])
-  var warnings = end_warning("Market")
-  usual = Service { ..survey.services.remove(0), late_s: 1 + rng.below(60) }
-  for name in ["West", "เรือด่วน", "East line"] {
-    var departures = List<Text>(), before = 0
-    for _ in 0..=rng.below(5) {
-      back = [0, 43_199, 43_200, 43_201, 86_390, rng.below(172_800)][rng.below(6)]
-      leaves = if back <= before { before - back } else { rng.below(172_800) }
-      if before - leaves > 43_200 { warnings.add(midnight_warning(name, drawn.clock(leaves))) }
-      departures.push(drawn.clock(leaves))
-      before = leaves
-    }
-
-    survey.services.push(Service { ..usual, name, departures })
-  }
-
-  survey.half_life_s = 1.0
-  command = ["simulate night.json", "plan night.json --step 1000 --max-wall 0"][rng.below(2)]
-  with_small_survey(() => {
-    write_file("night.json", json.encode(survey))
-    expect run_command(command).stderr == warnings
-  })
-}
-
-test "a run that's refused gives no warning" with scenarios {
-  var survey = market(0, 20, 50.0)
-  survey.services[0].departures = ["23:59", "00:01"]
-  command = each(
-    "simulate night.json --why Palace",
-    "simulate night.json --plan missing.json",
-    "plan night.json --out night.json",
-    "plan night.json --out nodir/plan.json",
-    "plan night.json --step 1",
-  )
-
-  with_small_survey(() => {
-    write_file("night.json", json.encode(survey))
-    result = run_command(command)
-    expect result.exit_code >= 2 and not result.stderr.contains("warning")
-  })
-}
-
 test "a speed outside the measured table is refused, in a timetable or a plan" with scenarios {
   with_small_survey(() => {
     write_file("fast.json", small_json.replace(`"speed_kmh": 16`, `"speed_kmh": 25`))
@@ -575,53 +446,6 @@ test "plan shows its measures with their minutes, and saves a plan that simulate
 
     replayed = run_command("simulate canal.json --plan plan.json")
     expect replayed.exit_code == 0 and proposed.stdout.ends_with(replayed.stdout)
-  })
-}
-
-test "a plan without margins gets a warning, and the usual report" with scenarios {
-  var survey = market(290, 310, 20.0)
-  survey.boats[0].wakes.insert(1, written.Row { speed_kmh: 11.0, height_cm: 12.0 })
-  survey.services[0] = Service { ..survey.services[0], name: "East", boarding_s: 30 }
-  with_small_survey(() => {
-    write_file("market.json", json.encode(survey))
-    expect run_command("plan market.json --max-wall 0") == CommandResult {
-      stdout: """
-        Measure           From     To  Minutes added  Calms most
-        Slow to 11 km/h  200 m  300 m           0.25  Market, 48.5 cm to 18.9 cm
-
-        The plan has 0 m of absorbing wall.
-
-        Service  Minutes added  Minutes in all
-        East              0.25            2.55
-
-        Highest waves
-        Pier      Limit  Boarding        At  Any time  Verdict
-        Market  20.0 cm   18.9 cm  12:01:21   18.9 cm  ok
-
-        1,200 packets were released. When the last boat left, at 12:02:32,
-        1,168 were traveling, 32 had faded and 0 were gone from the canal.
-
-        Every pier meets its limit during boarding.
-
-        """,
-      stderr: margins_warning,
-    }
-  })
-}
-
-test "only plan warns of margins, once and last, and just when no service has any" with scenarios {
-  // The pier needs no measures, some, or more than there are.
-  var survey = crossing(0, 20, each(500.0, 15.0, 1.0), "12:05")
-  survey.half_life_s = 1.0
-  survey.services[1].departures = ["23:00", "01:00"]
-  (service, early_s, late_s) = each((0, 0, 0), (0, 1, 0), (0, 0, 1), (1, 1, 0), (1, 0, 1800))
-  survey.services[service] = Service { ..survey.services[service], early_s, late_s }
-  others = end_warning("Market") + midnight_warning("West", "01:00:00")
-  with_small_survey(() => {
-    write_file("boats.json", json.encode(survey))
-    expect run_command("simulate boats.json").stderr == others
-    expect run_command("plan boats.json --step 1000").stderr
-      == if early_s + late_s == 0 { others + margins_warning } else { others }
   })
 }
 
@@ -992,11 +816,6 @@ test "--join changes nothing when no plan is found" with scenarios {
       stderr: margins_warning,
     }
   })
-}
-
-fn join_warning(first: Str, second: Str) -> Text {
-  "wakes: warning: the slow zones from {first} m and from {second} m aren't joined, since that "
-    + "would put a pier over its limit\n"
 }
 
 test "a join that would put a pier over its limit is left out, with a warning" with scenarios {
