@@ -5,7 +5,6 @@ import server/scenarios { read_file, run_command, write_file }
 import ../drawn
 import ../full_model { Model, agrees }
 import ../main { with_small_survey, with_survey }
-import ../samples { rows }
 import ../written { Zone }
 import ./plan_checks { expect_calm, expect_minutes, row_starting, saved_plan }
 

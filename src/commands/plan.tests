@@ -189,3 +189,24 @@ test "when no plan holds for late boats, the table says how the piers do on time
       """,
   }
 }
+
+test "when both searches fail, the table is from the one that was allowed wall" with scenarios {
+  var survey = market(290, 310, 5.0)
+  survey.boats[0].wakes = rows([(20.0, 33.0)])
+  survey.services[0].boarding_s = 30
+  (options, row) =
+    each(("", "34.6 cm  12:01:03   34.6 cm"), (" --max-wall 0", "48.5 cm  12:01:04   48.5 cm"))
+
+  expect run_on(survey, "plan canal.json --step 600{options}") == CommandResult {
+    exit_code: 1,
+    stdout: """
+      No plan was found that meets every limit. This is where the search ended.
+
+      Highest waves
+      Pier     Limit  Boarding        At  Any time  Verdict
+      Market  5.0 cm   {row}  OVER
+
+      """,
+    stderr: margins_warning,
+  }
+}
