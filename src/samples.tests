@@ -116,6 +116,29 @@ pub fn two_piers(
   survey
 }
 
+// A canal that bends and has an opening, with its own reflections, half-life and wake.
+pub fn bent() -> written.Survey {
+  var survey = two_piers(30.0, 480, 45.0, "12:01:20")
+  survey.piers[0] = written.Pier { ..survey.piers[0], from_m: 290, to_m: 310 }
+  survey.piers[1].to_m = 495
+  survey.services[0].speed_kmh = 18.5
+  survey.services[1] = Service { ..survey.services[1], speed_kmh: 16.0, stops: ["Temple"] }
+  written.Survey {
+    ..survey,
+    sections: [
+      written.Section { left: [0.0, 10.0], right: [0.0, -10.0], depth_m: 2.0 },
+      written.Section { left: [247.0, 10.0], right: [253.0, -10.0], depth_m: 3.0 },
+      written.Section { left: [445.0, 158.0], right: [455.0, 142.0], depth_m: 1.6 },
+      written.Section { left: [565.0, 248.0], right: [575.0, 232.0], depth_m: 2.2 },
+    ],
+    openings: [written.Strip { bank: "right", from_m: 270, to_m: 285 }],
+    wall_reflection: 0.9,
+    absorber_reflection: 0.35,
+    half_life_s: 20.0,
+    wake_s: 15,
+  }
+}
+
 // The height in millimeters in each second from midnight, until the last wave has gone.
 pub fn heights_of(day: PierDay) -> List<Int> {
   List.filled_by(day.any_time.end(), second => millimeters_for(day.any_time.at(second)))

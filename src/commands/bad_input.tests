@@ -1,7 +1,7 @@
 // A command line, a survey or a plan that's wrong is refused, with exit code 2.
 import server/scenarios { CommandResult, run_command, write_file }
 import ../main { run_on, with_small_survey }
-import ../samples { market, small_json }
+import ../samples { bent, market, small_json }
 
 test "a missing file or a wrong command exits with 2" with scenarios {
   with_small_survey(() => {
@@ -25,6 +25,24 @@ test "a speed outside the measured table is refused, in a timetable or a plan" w
     result = run_command("simulate canal.json --plan crawl.json")
     expect result.exit_code == 2 and result.stdout == "" and result.stderr.contains("at 5 km/h")
   })
+}
+
+test "plan refuses a speed that's only just over the measured table" with scenarios {
+  var survey = market(290, 310, 50.0)
+  survey.services[0].speed_kmh = 20.01
+  expect run_on(survey, "plan canal.json") == CommandResult {
+    exit_code: 2,
+    stderr: `wakes: canal.json: service "Local" would run at 20.01 km/h, but its boat's wake was `
+      + "measured from 8 km/h to 20 km/h\n",
+  }
+}
+
+test "a plan whose wall covers a meter of an opening is refused" with scenarios {
+  plan = `{"absorbing_walls": [{"bank": "right", "from_m": 200, "to_m": 271}]}`
+  expect run_on(bent(), "simulate canal.json --plan plan.json", plan) == CommandResult {
+    exit_code: 2,
+    stderr: "wakes: plan.json: absorbing_walls[0] would block an opening\n",
+  }
 }
 
 test "a departure is refused from 48:00" with scenarios {

@@ -186,6 +186,29 @@ test "a join that would put a pier over its limit is left out, with a warning" w
     expect run_command("simulate canal.json --plan joined.json").exit_code == 1
 
     usual = run_command("plan canal.json --max-wall 0 --out usual.json")
+    expect usual.stdout == """
+      Measure           From     To  Minutes added  Calms most
+      Slow to 14 km/h  100 m  200 m           0.13  Market, 48.5 cm to 33.9 cm
+      Slow to 14 km/h  350 m  450 m           0.13  Temple, 49.1 cm to 34.8 cm
+
+      The plan has 0 m of absorbing wall.
+
+      Service  Minutes added  Minutes in all
+      East              0.26            3.06
+      West              0.26            3.06
+
+      Highest waves
+      Pier      Limit  Boarding        At  Any time  Verdict
+      Market  40.0 cm   33.9 cm  12:00:43   33.9 cm  ok
+      Temple  35.0 cm   34.8 cm  12:02:52   34.8 cm  ok
+
+      2,400 packets were released. When the last boat left, at 12:05:03,
+      1,004 were traveling, 798 had faded and 598 were gone from the canal.
+
+      Every pier meets its limit during boarding.
+
+      """
+
     expect run_command("plan canal.json --max-wall 0 --join 150 --out plan.json") == CommandResult {
       stdout: usual.stdout,
       stderr: margins_warning + join_warning("100 to 200", "350 to 450"),
