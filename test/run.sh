@@ -1,23 +1,8 @@
 #!/bin/sh
-# Runs the built program, $PROGRAM, on the example. It starts in an empty folder.
+# Runs the built program on the example.
 set -eu
+. "$(dirname "$0")/helpers.sh"
 example="$(dirname "$0")/../examples/canal.json"
-
-# Runs the program, saves what it prints in the files out and err, and checks its exit code.
-expect_exit() {
-  expected_code=$1
-  shift
-  code=0
-  "$PROGRAM" "$@" > out 2> err || code=$?
-  if [ "$code" != "$expected_code" ]; then
-    echo "$*: expected exit code $expected_code, but got $code: $(cat err)"
-    exit 1
-  fi
-}
-
-expect_text() {
-  grep -qF -- "$2" "$1" || { echo "expected '$2' in $1, but got: $(cat "$1")"; exit 1; }
-}
 
 expect_exit 1 simulate "$example"
 expect_text out 'over the limit during boarding at 4 piers'
