@@ -1,4 +1,4 @@
-// A plan as the search sees it: the canal is cut into stretches, each of which may have a speed
+// A plan as the search sees it: the canal is cut into segments, each of which may have a speed
 // limit, and its walls into panels, each of which may be lined.
 import ./canal { Bank }
 import ./plan { BankSection, Plan, SlowZone }
@@ -6,18 +6,18 @@ import ./survey { Survey }
 import ./units { Meters, Span, Speed }
 import ./wake_table { is_measured }
 
-pub data Stretch { span: Span, limit: Speed? = none }
+pub data Segment { span: Span, limit: Speed? = none }
 pub data Panel { section: BankSection, is_lined: Bool = false }
 
-// The stretches are in order, and so are each bank's panels.
-pub data Layout { stretches: List<Stretch>, panels: List<Panel> }
+// The segments are in order, and so are each bank's panels.
+pub data Layout { segments: List<Segment>, panels: List<Panel> }
 
 pub type Change =
-  | slow(Span, Speed)  // Lowers the limit of each stretch that overlaps the span.
-  | set_limit(stretch: Int, limit: Speed?)
+  | slow(Span, Speed)  // Lowers the limit of each segment that overlaps the span.
+  | set_limit(segment: Int, limit: Speed?)
   | set_lining(panel: Int, is_lined: Bool)
 
-// Stretches and panels are `step` meters long, or less at the canal's end or beside an opening.
+// Segmentes and panels are `step` meters long, or less at the canal's end or beside an opening.
 pub fn Layout.new(survey: Survey, step: Int) -> Layout {
   require step > 0
 
@@ -35,7 +35,7 @@ pub fn Layout.new(survey: Survey, step: Int) -> Layout {
     }
   }
 
-  Layout { stretches: Span.between(cuts).map(span => Stretch { span }), panels }
+  Layout { segments: Span.between(cuts).map(span => Segment { span }), panels }
 }
 
 // The limits that are worth trying, slowest first: each measured speed that would slow some
@@ -49,19 +49,19 @@ pub fn usable_limits(survey: Survey) -> List<Speed> {
   })
 }
 
-pub fn Stretch.is_faster_than(self, speed: Speed) -> Bool {
+pub fn Segment.is_faster_than(self, speed: Speed) -> Bool {
   limit = @limit else return true
   limit > speed
 }
 
 pub fn Layout.changed(take self, change: Change) -> Layout {
   match change {
-    :slow(span, speed) => for edit stretch in @stretches {
-      if stretch.span.overlap(span) is not none and stretch.is_faster_than(speed) {
-        stretch.limit = speed
+    :slow(span, speed) => for edit segment in @segments {
+      if segment.span.overlap(span) is not none and segment.is_faster_than(speed) {
+        segment.limit = speed
       }
     }
-    :set_limit(stretch, limit) => @stretches[stretch].limit = limit
+    :set_limit(segment, limit) => @segments[segment].limit = limit
     :set_lining(panel, is_lined) => @panels[panel].is_lined = is_lined
   }
 
@@ -72,8 +72,8 @@ pub fn Layout.changed(take self, change: Change) -> Layout {
 pub fn Layout.is_eased_by(self, change: Change) -> Bool {
   match change {
     :slow(_, _) => false
-    :set_limit(stretch, none) => @stretches[stretch].limit is not none
-    :set_limit(stretch, some(speed)) => @stretches[stretch].limit is some(limit) and limit < speed
+    :set_limit(segment, none) => @segments[segment].limit is not none
+    :set_limit(segment, some(speed)) => @segments[segment].limit is some(limit) and limit < speed
     :set_lining(panel, is_lined) => @panels[panel].is_lined and not is_lined
   }
 }
@@ -81,7 +81,7 @@ pub fn Layout.is_eased_by(self, change: Change) -> Bool {
 pub fn Layout.span_of(self, change: Change) -> Span {
   match change {
     :slow(span, _) => span
-    :set_limit(stretch, _) => @stretches[stretch].span
+    :set_limit(segment, _) => @segments[segment].span
     :set_lining(panel, _) => @panels[panel].section.span()
   }
 }
@@ -94,14 +94,14 @@ pub fn Layout.fully_lined(take self) -> Layout {
 // Joins neighbors that have the same limit into one zone, and lined neighbors into one wall.
 pub fn Layout.plan(self) -> Plan {
   var plan = Plan {}
-  for stretch in @stretches {
-    speed_kmh = stretch.limit else continue
+  for segment in @segments {
+    speed_kmh = segment.limit else continue
     if edit plan.slow_zones.last() is some(zone)
-        and zone.to_m == stretch.span.from
+        and zone.to_m == segment.span.from
         and zone.speed_kmh == speed_kmh {
-      zone.to_m = stretch.span.to
+      zone.to_m = segment.span.to
     } else {
-      plan.slow_zones.push(SlowZone { from_m: stretch.span.from, to_m: stretch.span.to, speed_kmh })
+      plan.slow_zones.push(SlowZone { from_m: segment.span.from, to_m: segment.span.to, speed_kmh })
     }
   }
 

@@ -6,7 +6,7 @@ import ./wake_table { Measurement }
 
 test "panels stop short of an opening" {
   layout = Layout(small(), 100)
-  expect layout.stretches.map(stretch => stretch.span.to) == [100, 200, 300, 301]
+  expect layout.segments.map(segment => segment.span.to) == [100, 200, 300, 301]
   right = layout.panels.filter(panel => panel.section.bank is :right)
   expect right.map(panel => (panel.section.from_m, panel.section.to_m))
     == [(0, 100), (100, 130), (145, 200), (200, 300), (300, 301)]
@@ -49,7 +49,7 @@ test "any layout makes a plan that the survey accepts" (step: Step, picks: List<
   var layout = Layout(survey, step)
   for (place, choice) in picks {
     layout = layout
-      .changed(:set_limit(Int(place) % layout.stretches.size, limits.get(choice % 3)))
+      .changed(:set_limit(Int(place) % layout.segments.size, limits.get(choice % 3)))
       .changed(:set_lining(Int(place) % layout.panels.size, true))
   }
 
@@ -70,7 +70,7 @@ test "any layout of a drawn survey makes a plan that it accepts, on the step's g
   step = 1 + rng.below(40)
   limits = usable_limits(survey)
   var layout = Layout(survey, step)
-  for edit stretch in layout.stretches { stretch.limit = limits.get(rng.below(limits.size + 1)) }
+  for edit segment in layout.segments { segment.limit = limits.get(rng.below(limits.size + 1)) }
   for edit panel in layout.panels { panel.is_lined = rng.below(2) == 0 }
   survey.check_plan(layout.plan())
 

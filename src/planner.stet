@@ -236,12 +236,12 @@ fn Search.best_change(self, layout: Layout, pier: Int, sources: Span) -> Change?
 // The measures that could be added in a part of the canal.
 fn Search.measures(self, layout: Layout, part: Span) -> List<Change> {
   var changes = List<Change>()
-  stretches = layout.stretches.filter(stretch => stretch.span.overlap(part) is not none)
+  segments = layout.segments.filter(segment => segment.span.overlap(part) is not none)
   for speed in @limits {
-    faster = stretches.filter(stretch => stretch.is_faster_than(speed))
-    for stretch in faster { changes.push(:slow(stretch.span, speed)) }
+    faster = segments.filter(segment => segment.is_faster_than(speed))
+    for segment in faster { changes.push(:slow(segment.span, speed)) }
 
-    // Slowing one stretch can move a wake into someone's boarding, where slowing them all helps.
+    // Slowing one segment can move a wake into someone's boarding, where slowing them all helps.
     if faster.size > 1 { changes.push(:slow(part, speed)) }
   }
 
@@ -282,11 +282,11 @@ fn Search.trimmed(self, take layout: Layout) -> Layout {
   }
 }
 
-// Each way to lift or raise one stretch's limit, or to leave out one panel.
+// Each way to lift or raise one segment's limit, or to leave out one panel.
 fn Search.easings(self, layout: Layout) -> List<Change> {
   var changes = List<Change>()
-  for i, stretch in layout.stretches {
-    limit = stretch.limit else continue
+  for i, segment in layout.segments {
+    limit = segment.limit else continue
     changes.push(:set_limit(i, none))
     for speed in @limits {
       if speed > limit { changes.push(:set_limit(i, speed)) }

@@ -39,7 +39,7 @@ fn search_of(survey: Survey, preferences: Preferences) -> Search {
   Search { survey, preferences, limits: usable_limits(survey) }
 }
 
-test "no stretch or panel of a plan can be eased" {
+test "no segment or panel of a plan can be eased" {
   survey = small()
   search =
     search_of(survey, Preferences { step: each(20, 50), wall_per_minute: each(1, 200, 2000) })
@@ -55,7 +55,7 @@ test "the plan costs little more than the cheapest of all the layouts" {
   for choices in 0..3.pow(5) {
     var layout = Layout(survey, 61)
     for i in 0..5 {
-      layout.stretches[i].limit = search.limits.get(choices / 3.pow(i) % 3)
+      layout.segments[i].limit = search.limits.get(choices / 3.pow(i) % 3)
     }
 
     if search.works(layout) { cheapest = min(cheapest, search.cost(layout.plan())) }
@@ -127,8 +127,8 @@ fn expect_plain_plan_found(edit rng: random.Rng, source: written.Survey) {
   var survey = Survey.read(json.encode(source))
   speeds = survey.services.flat_map(service => service.wakes.map(row => row.speed_kmh))
   var plain = Layout(survey, survey.canal.length())
-  plain.stretches[0].limit = speeds.get(rng.below(speeds.size + 1))
-  survey.check_plan(plain.plan()) catch _ { plain.stretches[0].limit = none }
+  plain.segments[0].limit = speeds.get(rng.below(speeds.size + 1))
+  survey.check_plan(plain.plan()) catch _ { plain.segments[0].limit = none }
   known = if rng.below(3) == 0 { plain.plan() } else { plain.fully_lined().plan() }
 
   for pier, day in simulate(survey, known).days {
