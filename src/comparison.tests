@@ -7,7 +7,7 @@ import ./full_model { Model, agrees }
 import ./samples { heights_of, market, sections_at, small_json }
 import ./simulation { simulate }
 import ./survey { Survey }
-import ./written { Strip, Zone }
+import ./written { BankSection, Zone }
 
 // It has sharp bends, shoals that turn waves back, piers on both banks and trips past midnight.
 const bends_json: Str = embed "../test/bends.json"
@@ -40,8 +40,8 @@ test "a canal with sharp bends and shoals matches the full model, with or withou
       Zone { from_m: 21, to_m: 60, speed_kmh: 9.35 },
     ],
     absorbing_walls: [
-      Strip { bank: "right", from_m: 20, to_m: 70 },
-      Strip { bank: "left", from_m: 81, to_m: 110 },
+      BankSection { bank: "right", from_m: 20, to_m: 70 },
+      BankSection { bank: "left", from_m: 81, to_m: 110 },
     ],
   }
 

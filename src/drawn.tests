@@ -2,16 +2,16 @@
 import math { tau }
 import random { Rng }
 import ./full_model { places }
-import ./written { Boat, Pier, Plan, Row, Section, Service, Strip, Survey, Zone }
+import ./written { BankSection, Boat, Pier, Plan, Row, Section, Service, Survey, Zone }
 
 // The first boats leave up to a minute after `opens`, which is in seconds since midnight.
 pub fn survey(edit rng: Rng, opens: Int) -> Survey {
   var drawn = Survey { sections: sections(edit rng), piers: [], boats: [], services: [] }
   length = length_of(drawn)
-  for _ in 0..between(edit rng, 0, 2) { drawn.openings.push(strip(edit rng, length, 15)) }
+  for _ in 0..between(edit rng, 0, 2) { drawn.openings.push(bank_section(edit rng, length, 15)) }
   for i in 0..between(edit rng, 1, 3) {
     longest = [25, 80][between(edit rng, 0, 1)]
-    Strip { bank, from_m, to_m } = strip(edit rng, length, longest)
+    BankSection { bank, from_m, to_m } = bank_section(edit rng, length, longest)
     limit_cm = F64(between(edit rng, 80, 300)) / 10.0
     width_m = fraction(edit rng, 1.0, [8.0, 8.0, 14.0][between(edit rng, 0, 2)])
     drawn.piers.push(Pier { name: "Pier {i}", bank, from_m, to_m, limit_cm, width_m })
@@ -39,13 +39,13 @@ pub fn plan(edit rng: Rng, drawn: Survey) -> Plan {
     drawn.boats.map(boat => hundredths(boat.wakes[0].speed_kmh)).max() else panic("it has boats")
   var measures = Plan {}
   for _ in 0..between(edit rng, 0, 4) {
-    Strip { from_m, to_m, .. } = strip(edit rng, length_of(drawn), 40)
+    BankSection { from_m, to_m, .. } = bank_section(edit rng, length_of(drawn), 40)
     if measures.slow_zones.all(zone => zone.to_m <= from_m or to_m <= zone.from_m) {
       speed_kmh = F64(between(edit rng, slowest, 2000)) / 100.0
       measures.slow_zones.push(Zone { from_m, to_m, speed_kmh })
     }
 
-    wall = strip(edit rng, length_of(drawn), 40)
+    wall = bank_section(edit rng, length_of(drawn), 40)
     if (drawn.openings + measures.absorbing_walls).all(other => are_apart(wall, other)) {
       measures.absorbing_walls.push(wall)
     }
@@ -87,7 +87,7 @@ pub fn on_day(take drawn: Survey, move: fn(Service, Text) -> Int) -> Survey {
   drawn
 }
 
-pub fn are_apart(a: Strip, b: Strip) -> Bool {
+pub fn are_apart(a: BankSection, b: BankSection) -> Bool {
   a.bank != b.bank or a.to_m <= b.from_m or b.to_m <= a.from_m
 }
 
@@ -146,11 +146,11 @@ fn service(edit rng: Rng, drawn: Survey, take name: Text, opens: Int) -> Service
   }
 }
 
-// Some strips reach an end of the canal.
-fn strip(edit rng: Rng, length: Int, longest: Int) -> Strip {
+// Some reach an end of the canal.
+fn bank_section(edit rng: Rng, length: Int, longest: Int) -> BankSection {
   from_m = max(between(edit rng, -5, length - 1), 0)
   to_m = min(from_m + between(edit rng, 1, longest), length)
-  Strip { bank: ["left", "right"][between(edit rng, 0, 1)], from_m, to_m }
+  BankSection { bank: ["left", "right"][between(edit rng, 0, 1)], from_m, to_m }
 }
 
 pub fn clock(second: Int) -> Text {

@@ -3,7 +3,7 @@
 // from README.md and NOTES.md, and shares no code with the simulation.
 import math { pi }
 import vectors { Vec2, vec2 }
-import ./written { Pier, Plan, Service, Strip, Survey }
+import ./written { BankSection, Pier, Plan, Service, Survey }
 
 type Point = Vec2<F64>
 
@@ -366,8 +366,8 @@ fn sides(corners: [Point]) -> List<(Point, Point)> {
   List.filled_by(corners.size, i => (corners[i], corners[(i + 1) % corners.size]))
 }
 
-fn covers(strips: [Strip], bank: Str, meter: Int) -> Bool {
-  strips.any(strip => strip.bank == bank and strip.from_m <= meter < strip.to_m)
+fn covers(parts: [BankSection], bank: Str, meter: Int) -> Bool {
+  parts.any(part => part.bank == bank and part.from_m <= meter < part.to_m)
 }
 
 fn frequency(k: F64, depth: F64) -> F64 { (9.81 * k * (k * depth).tanh()).sqrt() }

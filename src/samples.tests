@@ -131,7 +131,7 @@ pub fn bent() -> written.Survey {
       written.Section { left: [445.0, 158.0], right: [455.0, 142.0], depth_m: 1.6 },
       written.Section { left: [565.0, 248.0], right: [575.0, 232.0], depth_m: 2.2 },
     ],
-    openings: [written.Strip { bank: "right", from_m: 270, to_m: 285 }],
+    openings: [written.BankSection { bank: "right", from_m: 270, to_m: 285 }],
     wall_reflection: 0.9,
     absorber_reflection: 0.35,
     half_life_s: 20.0,

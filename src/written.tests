@@ -3,7 +3,7 @@
 import json { Json }
 
 pub data Section is Json { left: [F64; 2], right: [F64; 2], depth_m: F64 }
-pub data Strip is Json { bank: Text, from_m: Int, to_m: Int }
+pub data BankSection is Json { bank: Text, from_m: Int, to_m: Int }
 pub data Zone is Json { from_m: Int, to_m: Int, speed_kmh: F64 }
 pub data Row is Json { speed_kmh: F64, height_cm: F64 }
 pub data Boat is Json { name: Text, wakes: List<Row> }
@@ -31,7 +31,7 @@ pub data Service is Json {
 
 pub data Survey is Json {
   sections: List<Section>,
-  openings: List<Strip> = [],
+  openings: List<BankSection> = [],
   piers: List<Pier>,
   boats: List<Boat>,
   services: List<Service>,
@@ -41,4 +41,4 @@ pub data Survey is Json {
   wake_s: Int = 10,
 }
 
-pub data Plan is Json { slow_zones: List<Zone> = [], absorbing_walls: List<Strip> = [] }
+pub data Plan is Json { slow_zones: List<Zone> = [], absorbing_walls: List<BankSection> = [] }

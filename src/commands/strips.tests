@@ -3,7 +3,7 @@ import json
 import server/scenarios { CommandResult }
 import ../main { run_on }
 import ../samples { crossing, market }
-import ../written { Strip, Zone }
+import ../written { BankSection, Zone }
 
 test "a long pier is over its limit if one stretch of it is" with scenarios {
   survey = market(270, 330, 40.0)
@@ -46,7 +46,7 @@ test "a plan that calms only part of a long pier doesn't pass" with scenarios {
   survey = market(270, 330, 28.0)
   plan = json.encode(written.Plan {
     slow_zones: [Zone { from_m: 250, to_m: 350, speed_kmh: 14.0 }],
-    absorbing_walls: [Strip { bank: "left", from_m: 300, to_m: 350 }],
+    absorbing_walls: [BankSection { bank: "left", from_m: 300, to_m: 350 }],
   })
 
   expect run_on(survey, "simulate canal.json --plan plan.json", plan) == CommandResult {

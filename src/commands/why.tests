@@ -3,7 +3,7 @@ import json
 import server/scenarios { CommandResult, run_command }
 import ../main { run_on, with_small_survey }
 import ../samples { crossing, market, temple }
-import ../written { Service, Strip, Zone }
+import ../written { BankSection, Service, Zone }
 
 test "--why names the late boat that meets another" with scenarios {
   var survey = crossing(290, 310, 55.0, "12:00:50")
@@ -67,7 +67,7 @@ test "--why puts the boat that's boarding first, at a long pier under a plan" wi
   survey.services[1] = Service { ..survey.services[1], stops: ["Market"], late_s: 20 }
   plan = json.encode(written.Plan {
     slow_zones: [Zone { from_m: 200, to_m: 300, speed_kmh: 14.0 }],
-    absorbing_walls: [Strip { bank: "left", from_m: 300, to_m: 350 }],
+    absorbing_walls: [BankSection { bank: "left", from_m: 300, to_m: 350 }],
   })
 
   expect run_on(survey, "simulate canal.json --plan plan.json --why Market", plan)
