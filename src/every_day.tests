@@ -1,5 +1,5 @@
 // A slow, plain model of boats that run early or late, which tries every possible day. It's written
-// from the ticket's words. Its wakes are made up, so that they're short and often tie.
+// from README.md and NOTES.md. Its wakes are made up, so that they're short and often tie.
 import random { Rng }
 import ./piers { Exposure }
 import ./samples { small }
@@ -9,7 +9,7 @@ import ./trace { Trace }
 import ./waves { millimeters_for }
 
 // `stop` is the first and last second at the pier. `wakes` has a list of densities for each
-// stretch. Both count from the departure.
+// strip. Both count from the departure.
 pub data Line {
   departures: List<Int>,
   early: Int = 0,
@@ -26,7 +26,7 @@ data Boat { line: Line, departure: Int }
 // Some of the densities round to the same height, and some sums depend on their order.
 pub fn draw(edit rng: Rng) -> Scene {
   densities = [0.0, 0.0, 0.1, 0.2, 0.3, 10.0, 10.01, 20.0, 40.0]
-  stretches = 1 + rng.below(3)
+  strips = 1 + rng.below(3)
   var lines = List<Line>()
   for count in [[1], [2], [3], [1, 1], [2, 1], [1, 2], [1, 1, 1]][rng.below(7)] {
     first = rng.below(5)
@@ -35,7 +35,7 @@ pub fn draw(edit rng: Rng) -> Scene {
       early: [0, rng.below(5)][rng.below(2)],
       late: [0, rng.below(5)][rng.below(2)],
       stop: if rng.below(4) == 0 { none } else { (first, first + 1 + rng.below(3)) },
-      wakes: List.filled_by(stretches, _ => {
+      wakes: List.filled_by(strips, _ => {
         List.filled_by(rng.below(9), _ => densities[rng.below(densities.size)])
       }),
     })
@@ -48,7 +48,9 @@ pub fn draw(edit rng: Rng) -> Scene {
 pub fn Scene.staged(self) -> (Survey, List<Trace>) {
   var survey = small()
   survey.wake_seconds = 1
-  survey.piers[0].to_m = survey.piers[0].from_m + 10 + 10 * @stretches()
+
+  // The berth is 4 m wide, so it has a strip for each of the pier's stretches.
+  survey.piers[0].to_m = survey.piers[0].from_m + 10 + 10 * @strips()
   survey.services = @lines.map(line => Service {
     ..small().services[0],
     departures: line.departures,
@@ -68,7 +70,7 @@ pub fn Scene.staged(self) -> (Survey, List<Trace>) {
   (survey, traces)
 }
 
-fn Scene.stretches(self) -> Int { @lines[0].wakes.size }
+fn Scene.strips(self) -> Int { @lines[0].wakes.size }
 
 fn Scene.boats(self) -> List<Boat> {
   @lines.flat_map(line => line.departures.map(departure => Boat { line, departure }))
@@ -89,17 +91,17 @@ fn Boat.moves(self) -> List<Int> {
   [0, 1, -1, 2, -2, 3, -3, 4, -4].filter(move => -@line.early <= move <= @line.late)
 }
 
-fn Boat.adds(self, move: Int, stretch: Int, second: Int) -> F64 {
-  @line.wakes[stretch].get(second - @departure - move) else 0.0
+fn Boat.adds(self, move: Int, strip: Int, second: Int) -> F64 {
+  @line.wakes[strip].get(second - @departure - move) else 0.0
 }
 
 fn Boat.is_boarding(self, move: Int, second: Int) -> Bool {
   @line.stop is some((first, last)) and first <= second - @departure - move <= last
 }
 
-fn density(boats: [Boat], day: [Int], stretch: Int, second: Int) -> F64 {
+fn density(boats: [Boat], day: [Int], strip: Int, second: Int) -> F64 {
   var total = 0.0
-  for i, boat in boats { total += boat.adds(day[i], stretch, second) }
+  for i, boat in boats { total += boat.adds(day[i], strip, second) }
   total
 }
 
@@ -108,8 +110,8 @@ pub fn Scene.highest(self, second: Int) -> (F64, F64) {
   boats = @boats()
   var any_time = 0.0, boarding = 0.0
   for day in @days() {
-    for stretch in 0..@stretches() {
-      found = density(boats, day, stretch, second)
+    for strip in 0..@strips() {
+      found = density(boats, day, strip, second)
       any_time = max(any_time, found)
       for i, boat in boats {
         if boat.is_boarding(day[i], second) { boarding = max(boarding, found) }
@@ -130,8 +132,8 @@ pub fn Scene.peak(self) -> Peak? {
     for i, boat in boats {
       (first, last) = boat.line.stop else continue
       for second in boat.departure + day[i] + first..=boat.departure + day[i] + last {
-        for stretch in 0..@stretches() {
-          height = millimeters_for(density(boats, day, stretch, second))
+        for strip in 0..@strips() {
+          height = millimeters_for(density(boats, day, strip, second))
           all.push(Peak { height, boat: i, move: day[i], second })
         }
       }
@@ -146,11 +148,11 @@ pub fn Scene.peak(self) -> Peak? {
 pub fn Scene.causes(self, peak: Peak) -> List<(Int, Int, Int)> {
   boats = @boats()
   var roughest = 0, highest = 0.0
-  for stretch in 0..@stretches() {
+  for strip in 0..@strips() {
     for day in @days().filter(day => day[peak.boat] == peak.move) {
-      found = density(boats, day, stretch, peak.second)
+      found = density(boats, day, strip, peak.second)
       if found > highest {
-        roughest = stretch
+        roughest = strip
         highest = found
       }
     }

@@ -16,11 +16,11 @@ data Line { from: Point, to: Point, border: Border }
 pub data Count { at_least: Int = 0, at_most: Int = 0 }
 
 // One strip of the water in front of one stretch of a pier.
-data Berth {
+data Strip {
   pier: Int,
   corners: List<Point>,
 
-  // For each second from midnight, the joules that the berth holds.
+  // For each second from midnight, the joules that the strip holds.
   joules: List<F64> = [],
 }
 
@@ -30,7 +30,7 @@ pub type Model {
   places: List<Int>,
   lines: List<Line> = [],
   closing: F64 = 0.0,
-  berths: List<Berth> = [],
+  strips: List<Strip> = [],
 
   // For each pier, the first and last second of each boarding.
   pub boardings: List<List<(Int, Int)>> = [],
@@ -49,7 +49,7 @@ pub fn Model.new(take survey: Survey, take plan: Plan) -> Model {
     model.boardings.push([])
     for stretch in stretches(pier) {
       for edge in outer_edges(pier) {
-        model.berths.push(Berth { pier: i, corners: model.berth(stretch, edge) })
+        model.strips.push(Strip { pier: i, corners: model.strip(stretch, edge) })
       }
     }
   }
@@ -89,9 +89,9 @@ fn outer_edges(pier: Pier) -> List<F64> {
 // A pier's wave height in each second from midnight, in millimeters.
 pub fn Model.heights(self, pier: Int) -> List<F64> {
   var highest = List<F64>()
-  for berth in @berths {
-    if berth.pier != pier { continue }
-    heights = @heights_in(berth)
+  for strip in @strips {
+    if strip.pier != pier { continue }
+    heights = @heights_in(strip)
     highest.grow_to(heights.size, 0.0)
     for second, height in heights { highest[second] = max(highest[second], height) }
   }
@@ -120,14 +120,14 @@ pub fn agrees(modeled: F64, simulated: F64) -> Bool {
 // Whether the simulation may find that a height of the model's is no more than `limit`.
 pub fn is_within(modeled: F64, limit: F64) -> Bool { modeled - most_dropped <= limit }
 
-fn Model.heights_in(self, berth: Berth) -> List<F64> {
-  area = sides(berth.corners.map(corner => corner - berth.corners[0]))
+fn Model.heights_in(self, strip: Strip) -> List<F64> {
+  area = sides(strip.corners.map(corner => corner - strip.corners[0]))
       .sum(((from, to)) => from.cross(to))
       .abs()
     / 2.0
-  var heights = List.filled(berth.joules.size + @survey.wake_s, 0.0)
-  for second in (berth.joules.find_where(joules => joules > 0.0) else heights.size)..heights.size {
-    recent = berth.joules[max(second + 1 - @survey.wake_s, 0)..min(second + 1, berth.joules.size)]
+  var heights = List.filled(strip.joules.size + @survey.wake_s, 0.0)
+  for second in (strip.joules.find_where(joules => joules > 0.0) else heights.size)..heights.size {
+    recent = strip.joules[max(second + 1 - @survey.wake_s, 0)..min(second + 1, strip.joules.size)]
     heights[second] = 1000.0 * (8.0 * recent.sum() / F64(@survey.wake_s) / area / 9810.0).sqrt()
   }
 
@@ -175,7 +175,7 @@ fn Model.shores(self, place: F64) -> (Point, Point) {
   (point(start.left).mix(point(end.left), part), point(start.right).mix(point(end.right), part))
 }
 
-fn Model.berth(self, pier: Pier, edge: F64) -> List<Point> {
+fn Model.strip(self, pier: Pier, edge: F64) -> List<Point> {
   var inshore = List<Point>(), offshore = List<Point>()
   for place in pier.from_m..=pier.to_m {
     if pier.from_m < place < pier.to_m and not @places.has(place) { continue }
@@ -334,21 +334,21 @@ fn Model.turn(self, edit packet: Packet, line: Line) -> Bool {
   true
 }
 
-// Adds a move that lies within one second to the berths that it passes through.
+// Adds a move that lies within one second to the strips that it passes through.
 fn Model.measure(edit self, packet: Packet, velocity: Point, seconds: F64) {
   second = whole(packet.time)
   lifetime = @survey.half_life_s / F64.ln(2.0)
-  for berth in 0..@berths.size {
+  for strip in 0..@strips.size {
     // A path that will cross an outline an odd number of times starts inside it.
-    crossings = sides(@berths[berth].corners)
+    crossings = sides(@strips[strip].corners)
       .filter_map(((from, to)) => meeting(packet.position, velocity, from, to))
     var moments: List<F64> = [0.0] + crossings
     moments.sort_by(moment => moment)
     for i in 1..moments.size {
       (enters, leaves) = (moments[i - 1], min(moments[i], seconds))
       if (moments.size - i) % 2 == 0 or enters >= leaves { continue }
-      @berths[berth].joules.grow_to(second + 1, 0.0)
-      @berths[berth].joules[second] += packet.joules * lifetime
+      @strips[strip].joules.grow_to(second + 1, 0.0)
+      @strips[strip].joules[second] += packet.joules * lifetime
         * (@fading(enters) - @fading(leaves))
     }
   }

@@ -99,17 +99,18 @@ pub fn Pier.strips(self, canal: Canal) -> List<Strip> {
 }
 
 // One strip of one pier, where its waves are measured.
-pub data Berth { pier: Int, strip: Int }
+pub data StripId { pier: Int, strip: Int }
 
-// The part of a berth that lies in one reach.
-data Patch { berth: Berth, outline: Quad }
+// The part of a strip that lies in one reach.
+data Patch { id: StripId, outline: Quad }
 
-// `areas` has a list for each pier, with an area for each of its strips.
+// The berths of all the piers. A berth is all of the water in front of one pier. `areas` has a
+// list for each pier, with an area for each of its strips.
 pub type Berths { by_reach: List<List<Patch>>, areas: List<List<F64>> }
 
 pub data FlatBerth { pier: Int }
 
-// The wave energy in one berth. For each second since the boat's departure, it has the mean joules
+// The wave energy in one strip. For each second since the boat's departure, it has the mean joules
 // in a square meter, and a calm second has no entry.
 pub type Exposure = Map<Int, F64>
 
@@ -138,7 +139,7 @@ pub fn Berths.new(canal: Canal, piers: [Pier]) -> Berths {
         end = pier.narrow(reach.crossing_at(F64(span.to)), strip)
         outline = outline_between(start, end) else fail FlatBerth { pier: index }
         area += outline.area
-        by_reach[at].push(Patch { berth: Berth { pier: index, strip: i }, outline })
+        by_reach[at].push(Patch { id: StripId { pier: index, strip: i }, outline })
       }
 
       areas[index].push(area)
@@ -148,14 +149,14 @@ pub fn Berths.new(canal: Canal, piers: [Pier]) -> Berths {
   Berths { by_reach, areas }
 }
 
-// For each second that a packet's next move spends in a berth, calls `add` with the berth, the
-// second and what the packet adds to that berth's exposure.
+// For each second that a packet's next move spends in a strip, calls `add` with the strip, the
+// second and what the packet adds to that strip's exposure.
 pub fn Berths.measure(
   self,
   packet: Packet,
   distance: F64,
   lifetime: F64,
-  add: fn(Berth, Int, F64),
+  add: fn(StripId, Int, F64),
 ) {
   for patch in @by_reach[packet.reach] {
     (near, far) = patch.outline.clip(packet.position, packet.heading, distance) else continue
@@ -168,7 +169,7 @@ pub fn Berths.measure(
 
       // It goes on fading through the second, so it counts as a shorter stay at this energy.
       stay = -lifetime * ((from - to) / lifetime).expm1()
-      add(patch.berth, second, joules * stay / @areas[patch.berth.pier][patch.berth.strip])
+      add(patch.id, second, joules * stay / @areas[patch.id.pier][patch.id.strip])
     }
   }
 }

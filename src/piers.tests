@@ -8,8 +8,8 @@ fn crossing(berths: Berths, x: F64, lifetime: F64) -> List<(Int, Int, F64)> {
   wave = Wave { frequency: 2.0, phase_speed: 4.0, group_speed: 2.0 }
   packet = Packet(0, vec2(x, 0.0), vec2(0.0, 1.0), wave, 0.5, 80_000_000)
   var added = List<(Int, Int, F64)>()
-  berths.measure(packet, 10.0, lifetime, (berth, second, density) => {
-    added.push((berth.pier, second, density.round_to(3)))
+  berths.measure(packet, 10.0, lifetime, (id, second, density) => {
+    added.push((id.pier, second, density.round_to(3)))
   })
 
   added
@@ -54,13 +54,13 @@ test "a berth never reaches past the middle of the canal" {
   expect last.outline.area.is_near(20.0 * (half - inner), 1e-9)
 }
 
-test "a packet's energy is shared among the seconds that it spends in the berth" {
+test "a packet's energy is shared among the seconds that it spends in a strip" {
   berths = Berths(straight(100.0), [Pier { ..pier("Across", 50), bank: :right }, pier("A", 50)])
   expect crossing(berths, 50.0, 1e15) == [(1, 3, 0.5), (1, 4, 1.0), (1, 5, 0.5)]
   expect crossing(berths, 61.0, 1e15) == []
 }
 
-test "a packet fades on its way to the berth" {
+test "a packet fades on its way to a strip" {
   // That's the mean of exp(-t / 4), from 3.5 s to 4.5 s after it set out.
   expect crossing(Berths(straight(100.0), [pier("A", 50)]), 50.0, 4.0)[1] == (0, 4, 0.369)
 }

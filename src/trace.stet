@@ -49,9 +49,9 @@ pub fn Trace.new(
     var packet = copy release.packet
     origin = Span { from: release.meter, to: release.meter + 1 }
     packet.follow(water, (state, distance) => {
-      survey.berths.measure(state, distance, water.lifetime, (berth, second, density) => {
-        exposures[berth.pier][berth.strip].get_or_insert(second, 0.0) += density
-        sources[berth.pier] = origin.joined(sources[berth.pier] else origin)
+      survey.berths.measure(state, distance, water.lifetime, (id, second, density) => {
+        exposures[id.pier][id.strip].get_or_insert(second, 0.0) += density
+        sources[id.pier] = origin.joined(sources[id.pier] else origin)
       })
     })
   })
