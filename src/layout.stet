@@ -17,7 +17,7 @@ pub type Change =
   | set_limit(segment: Int, limit: Speed?)
   | set_lining(panel: Int, is_lined: Bool)
 
-// Segmentes and panels are `step` meters long, or less at the canal's end or beside an opening.
+// Segments and panels are `step` meters long, or less at the canal's end or beside an opening.
 pub fn Layout.new(survey: Survey, step: Int) -> Layout {
   require step > 0
 
