@@ -7,7 +7,7 @@ import ./layout { Change, Layout, usable_limits }
 import ./pier_day { covers_strips, holds_on_every_day, is_safe }
 import ./plan { Plan }
 import ./simulation {
-  Simulation, judges_every_stop, simulate, simulate_pier, simulate_pier_in_step,
+  Simulation, is_calm, judges_every_stop, simulate, simulate_pier, simulate_pier_in_step,
 }
 import ./survey { Survey }
 import ./timetable { micros_per_second }
@@ -124,16 +124,16 @@ spec fn is_calm_at(
 fn Search.best_layout(self) -> Layout {
   untouched = Layout(@survey, @preferences.step)
   first = @calmed(untouched)
-  if @works(first) { return @trimmed(first) }
+  if is_calm(@survey, first.plan()) { return @trimmed(first) }
 
   // The search may have spent its wall where slowing would have done, or slowed past a speed that
   // was calmer. So start again with one limit everywhere, or with none.
   slowed = @limits.map(speed => (copy untouched).changed(:slow(@survey.canal.span, speed)))
   for start in slowed + [untouched] {
     lined = start.fully_lined()
-    if not @works(lined) { continue }
+    if not is_calm(@survey, lined.plan()) { continue }
     second = @calmed(start)
-    if @works(second) { return @trimmed(second) }
+    if is_calm(@survey, second.plan()) { return @trimmed(second) }
 
     // Adding measures went astray again, so take them away from a layout that's known to work.
     if @can_build(lined.plan()) { return @trimmed(lined) }
@@ -146,24 +146,25 @@ fn Search.best_layout(self) -> Layout {
 // longer zone changes which boats meet, and a slower boat may make a higher wake.
 fn Search.joined(self, take plan: Plan, gap: Meters) -> Plan {
   claim result.is_as_strict_as(old plan)
-  claim @is_calm(result) == @is_calm(old plan)
+  claim is_calm(@survey, result) == is_calm(@survey, old plan)
 
-  if not @is_calm(plan) { return plan }
+  if not is_calm(@survey, plan) { return plan }
   all = plan.joined(gap)
-  if @is_calm(all) { all } else { @joined_one_by_one(plan, gap) }
+  if is_calm(@survey, all) { all } else { @joined_one_by_one(plan, gap) }
 }
 
 // Makes each join that keeps the plan calm, until none is left. One join can make another safe.
 fn Search.joined_one_by_one(self, take plan: Plan, gap: Meters) -> Plan {
   claim result.is_as_strict_as(old plan)
-  claim if @is_calm(old plan) { @is_calm(result) }
+  claim if is_calm(@survey, old plan) { is_calm(@survey, result) }
 
   loop {
     count = plan.slow_zones.size
     var next = 1
     while next < plan.slow_zones.size {
       tried = (copy plan).joined_at(next)
-      if plan.slow_zones[next - 1].is_within(gap, plan.slow_zones[next]) and @is_calm(tried) {
+      if plan.slow_zones[next - 1].is_within(gap, plan.slow_zones[next])
+          and is_calm(@survey, tried) {
         plan = tried
       } else {
         next += 1
@@ -173,9 +174,6 @@ fn Search.joined_one_by_one(self, take plan: Plan, gap: Meters) -> Plan {
     if plan.slow_zones.size == count { return plan }
   }
 }
-
-fn Search.works(self, layout: Layout) -> Bool { @is_calm(layout.plan()) }
-fn Search.is_calm(self, plan: Plan) -> Bool { simulate(@survey, plan).meets_limits() }
 
 fn Search.can_build(self, plan: Plan) -> Bool {
   most = @preferences.max_wall else return true
@@ -272,7 +270,7 @@ fn Search.trimmed(self, take layout: Layout) -> Layout {
         continue
       }
 
-      if @works(eased) {
+      if is_calm(@survey, eased.plan()) {
         layout = eased
         is_changed = true
       }

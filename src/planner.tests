@@ -44,8 +44,8 @@ test "no segment or panel of a plan can be eased" {
   search =
     search_of(survey, Preferences { step: each(20, 50), wall_per_minute: each(1, 200, 2000) })
   layout = search.best_layout()
-  expect search.works(layout)
-  for easing in search.easings(layout) { expect not search.works(layout.changed(easing)) }
+  expect is_calm(survey, layout.plan())
+  for easing in search.easings(layout) { expect not is_calm(survey, layout.changed(easing).plan()) }
 }
 
 test "the plan costs little more than the cheapest of all the layouts" {
@@ -58,7 +58,7 @@ test "the plan costs little more than the cheapest of all the layouts" {
       layout.segments[i].limit = search.limits.get(choices / 3.pow(i) % 3)
     }
 
-    if search.works(layout) { cheapest = min(cheapest, search.cost(layout.plan())) }
+    if is_calm(survey, layout.plan()) { cheapest = min(cheapest, search.cost(layout.plan())) }
   }
 
   expect cheapest <= search.cost(propose(survey, search.preferences)) <= 1.1 * cheapest
@@ -73,7 +73,7 @@ test "a boat isn't slowed to the speed at which its wake is worst" {
 test "a search that spent its wall too soon starts again" {
   survey = small_with(`"limit_cm": 22`, `"limit_cm": 4.5`)
   search = search_of(survey, Preferences { max_wall: 50, wall_per_minute: 100_000 })
-  expect not search.works(search.calmed(Layout(survey, 50)))
+  expect not is_calm(survey, search.calmed(Layout(survey, 50)).plan())
   expect propose(survey, search.preferences).wall_length() == 50
 }
 
@@ -153,11 +153,12 @@ test "such a plan is also found when boats run early or late" (seed: u64) {
 }
 
 test "a search that found no plan isn't joined, even where that would be calm" {
-  search = search_of(small(), Preferences {})
-  ends = Layout(small(), 10)
+  survey = small()
+  search = search_of(survey, Preferences {})
+  ends = Layout(survey, 10)
     .changed(:slow(Span { from: 0, to: 10 }, 8))
     .changed(:slow(Span { from: 300, to: 301 }, 8))
     .plan()
-  expect not search.is_calm(ends) and search.is_calm(ends.joined(1000))
+  expect not is_calm(survey, ends) and is_calm(survey, ends.joined(1000))
   expect search.joined(ends, 1000) == ends
 }

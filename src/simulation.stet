@@ -107,6 +107,9 @@ pub fn Simulation.meets_limits(self) -> Bool {
   @days.all(day => day.meets_limit())
 }
 
+// Whether every pier meets its limit under a plan.
+pub fn is_calm(survey: Survey, plan: Plan) -> Bool { simulate(survey, plan).meets_limits() }
+
 // The part of the canal whose packets reached a pier, or none if no wave did.
 pub fn Simulation.sources(self, pier: Int) -> Span? {
   var all: Span? = none
