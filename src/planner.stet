@@ -3,6 +3,7 @@
 part proofs/planner
 
 import parallel
+import ./joining { join_zones }
 import ./layout { Change, Layout, usable_limits }
 import ./pier_day { covers_strips, holds_on_every_day, is_safe }
 import ./plan { Plan }
@@ -68,7 +69,7 @@ pub fn propose(survey: Survey, preferences: Preferences, join: Meters? = none) -
 fn search_for_plan(survey: Survey, preferences: Preferences, join: Meters?) -> Plan {
   search = Search { survey, preferences, limits: usable_limits(survey) }
   found = search.best_layout().plan()
-  plan = if join is some(gap) { search.joined(found, gap) } else { found }
+  plan = if join is some(gap) { join_zones(survey, found, gap) } else { found }
   survey.check_plan(plan) catch _ { panic("a layout only makes plans that its survey accepts") }
   if not search.can_build(plan) { panic("the search only adds walls that can be built") }
   simulation = simulate(survey, plan)
@@ -140,39 +141,6 @@ fn Search.best_layout(self) -> Layout {
   }
 
   first
-}
-
-// Joins the zones that lie close together, unless that puts a pier over its limit. It can, since a
-// longer zone changes which boats meet, and a slower boat may make a higher wake.
-fn Search.joined(self, take plan: Plan, gap: Meters) -> Plan {
-  claim result.is_as_strict_as(old plan)
-  claim is_calm(@survey, result) == is_calm(@survey, old plan)
-
-  if not is_calm(@survey, plan) { return plan }
-  all = plan.joined(gap)
-  if is_calm(@survey, all) { all } else { @joined_one_by_one(plan, gap) }
-}
-
-// Makes each join that keeps the plan calm, until none is left. One join can make another safe.
-fn Search.joined_one_by_one(self, take plan: Plan, gap: Meters) -> Plan {
-  claim result.is_as_strict_as(old plan)
-  claim if is_calm(@survey, old plan) { is_calm(@survey, result) }
-
-  loop {
-    count = plan.slow_zones.size
-    var next = 1
-    while next < plan.slow_zones.size {
-      tried = (copy plan).joined_at(next)
-      if plan.slow_zones[next - 1].is_within(gap, plan.slow_zones[next])
-          and is_calm(@survey, tried) {
-        plan = tried
-      } else {
-        next += 1
-      }
-    }
-
-    if plan.slow_zones.size == count { return plan }
-  }
 }
 
 fn Search.can_build(self, plan: Plan) -> Bool {

@@ -151,14 +151,3 @@ test "such a plan is also found when boats run early or late" (seed: u64) {
   drawn.give_margins(edit rng, edit source)
   expect_plain_plan_found(edit rng, source)
 }
-
-test "a search that found no plan isn't joined, even where that would be calm" {
-  survey = small()
-  search = search_of(survey, Preferences {})
-  ends = Layout(survey, 10)
-    .changed(:slow(Span { from: 0, to: 10 }, 8))
-    .changed(:slow(Span { from: 300, to: 301 }, 8))
-    .plan()
-  expect not is_calm(survey, ends) and is_calm(survey, ends.joined(1000))
-  expect search.joined(ends, 1000) == ends
-}
