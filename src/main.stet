@@ -6,7 +6,8 @@ import system
 import unix { FileInfo }
 import ./piers { end_margin_meters }
 import ./plan { Plan }
-import ./planner { Length, Preferences, Step, propose }
+import ./planner { propose }
+import ./preferences { Length, Preferences, Step, default_step, default_wall_per_minute }
 import ./report
 import ./simulation { simulate }
 import ./survey { Refusal, Survey }
@@ -26,8 +27,8 @@ data PlanOptions {
   out: cli.File?,     // also save the plan in this file
   max_wall: Meters?,  // build at most this much absorbing wall
   // the wall that's worth a minute a trip
-  wall_per_minute: Length = planner.default_wall_per_minute,
-  step: Step = planner.default_step,  // begin and end zones and walls at multiples of this
+  wall_per_minute: Length = default_wall_per_minute,
+  step: Step = default_step,  // begin and end zones and walls at multiples of this
   join: Meters?,  // join slow zones that are at most this far apart, if the piers' limits allow
 }
 
@@ -42,13 +43,17 @@ PlanOptions is cli.Cli {
   join as "--join METERS"
 }
 
+fn PlanOptions.preferences(self) -> Preferences {
+  Preferences { step: @step, max_wall: @max_wall, wall_per_minute: @wall_per_minute, join: @join }
+}
+
 // Only a plan that the planner has checked is ever saved or shown as a proposal.
 claim before save_plan(_, saved) {
-  any propose(_, _, _) returned proposed { proposed == saved }
+  any propose(_, _) returned proposed { proposed == saved }
 }
 
 claim before report.plan_report(_, shown) {
-  any propose(_, _, _) returned proposed { proposed == shown }
+  any propose(_, _) returned proposed { proposed == shown }
 }
 
 claim never uses io.save except [save_plan]
@@ -138,27 +143,25 @@ fn pier_named(survey: Survey, name: Str) -> Int {
 
 fn run_plan(survey_file: cli.File, options: PlanOptions) -> u8 {
   // The plan is held to the wall that the operator allowed, and only joined as they asked.
-  claim before propose(_, asked, join) {
-    asked.max_wall == options.max_wall and join == options.join
+  claim before propose(_, asked) {
+    asked.max_wall == options.max_wall and asked.join == options.join
   }
 
   // Only one plan is proposed, so the one that's saved is the one that's shown.
   claim propose.calls.size <= 1
 
   // A plan that was found is always shown, whatever else fails.
-  claim after propose(_, _, _) returned found { print_plan(plan: found) called }
+  claim after propose(_, _) returned found { print_plan(plan: found) called }
 
   // The operator doesn't wait through a search to hear of a bad --out, or for the warnings.
-  claim before propose(_, _, _) {
+  claim before propose(_, _) {
     (options.out is none or check_out returned _)
       and warn_of_ends called
       and warn_of_midnight called
   }
 
   // The operator is always told when the plan will count on boats being on time to the second.
-  claim before propose(surveyed, _, _) {
-    surveyed.has_margins() or warn(warning: no_margins) called
-  }
+  claim before propose(surveyed, _) { surveyed.has_margins() or warn(warning: no_margins) called }
 
   survey = load(survey_file, source => Survey.read(source))
   if options.out is some(out) {
@@ -168,13 +171,7 @@ fn run_plan(survey_file: cli.File, options: PlanOptions) -> u8 {
   warn_of_ends(survey)
   warn_of_midnight(survey)
   if not survey.has_margins() { warn(no_margins) }
-  preferences = Preferences {
-    step: options.step,
-    max_wall: options.max_wall,
-    wall_per_minute: options.wall_per_minute,
-  }
-
-  plan = propose(survey, preferences, options.join) catch e {
+  plan = propose(survey, options.preferences()) catch e {
     print(report.no_plan_report(survey, e.closest))
     return 1
   }

@@ -7,6 +7,7 @@ import ./joining { join_zones }
 import ./layout { Change, Layout, usable_limits }
 import ./pier_day { covers_strips, holds_on_every_day, is_safe }
 import ./plan { Plan }
+import ./preferences { Preferences }
 import ./simulation {
   Simulation, is_calm, judges_every_stop, simulate, simulate_pier, simulate_pier_in_step,
 }
@@ -16,33 +17,12 @@ import ./trace { Trace }
 import ./traffic { Traffic, sailings_of }
 import ./units { Meters, Span, Speed }
 
-pub type Length = Int where 1 <= it <= 1_000_000
-
-// A wake's waves take turns, a meter each. A finer plan could line just the meters that one of them
-// strikes, which would pass here and do nothing in a real canal.
-pub type Step = Int where 5 <= it <= 1_000_000
-
-pub const default_step = 50
-pub const default_wall_per_minute = 1000
-
-pub data Preferences {
-  // Zones and walls begin and end at multiples of this.
-  step: Step = default_step,
-
-  // The most absorbing wall that may be built.
-  max_wall: Meters? = none,
-
-  // The length of wall that's worth building to save a minute on the average trip.
-  wall_per_minute: Length = default_wall_per_minute,
-}
-
 // `closest` is where the search ended, and doesn't meet the limits.
 pub data NoPlan { closest: Plan }
 
 data Search { survey: read Survey, preferences: Preferences, limits: List<Speed> }
 
-// `join` is the longest gap across which the plan's slow zones are joined, once it's been found.
-pub fn propose(survey: Survey, preferences: Preferences, join: Meters? = none) -> Plan {
+pub fn propose(survey: Survey, preferences: Preferences) -> Plan {
   // No wave is over any pier's limit in any second of boarding, with the plan's own delays.
   claim if succeeds {
     every day in simulate(survey, result).days { is_safe(day) }
@@ -57,21 +37,21 @@ pub fn propose(survey: Survey, preferences: Preferences, join: Meters? = none) -
   claim if succeeds { survey.accepts(result) }
   claim if succeeds and preferences.max_wall is some(most) { result.wall_length() <= most }
 
-  search_for_plan(survey, preferences, join) catch stuck {
+  search_for_plan(survey, preferences) catch stuck {
     if preferences.max_wall == 0 { fail stuck }
 
     // Walls can lead the search astray, and a plan without them is within any allowance.
-    search_for_plan(survey, Preferences { ..preferences, max_wall: 0 }, join) catch _ { fail stuck }
+    search_for_plan(survey, Preferences { ..preferences, max_wall: 0 }) catch _ { fail stuck }
   }
 }
 
 // One search, and the check of what it found.
-fn search_for_plan(survey: Survey, preferences: Preferences, join: Meters?) -> Plan {
+fn search_for_plan(survey: Survey, preferences: Preferences) -> Plan {
   search = Search { survey, preferences, limits: usable_limits(survey) }
   found = search.best_layout().plan()
-  plan = if join is some(gap) { join_zones(survey, found, gap) } else { found }
+  plan = if preferences.join is some(gap) { join_zones(survey, found, gap) } else { found }
   survey.check_plan(plan) catch _ { panic("a layout only makes plans that its survey accepts") }
-  if not search.can_build(plan) { panic("the search only adds walls that can be built") }
+  if not preferences.can_build(plan) { panic("the search only adds walls that can be built") }
   simulation = simulate(survey, plan)
   if not simulation.meets_limits() { fail NoPlan { closest: plan } }
   proof safe_days_are_calm(survey, plan, simulation)
@@ -80,16 +60,16 @@ fn search_for_plan(survey: Survey, preferences: Preferences, join: Meters?) -> P
 
 // Joining never raises or lifts a limit of the plan that's proposed without it, or changes a wall.
 pub proof fn joining_eases_nothing(survey: Survey, preferences: Preferences, gap: Meters) {
-  claim if propose(survey, preferences) returns usual
-      and propose(survey, preferences, gap) returns joined {
+  claim if propose(survey, Preferences { ..preferences, join: none }) returns usual
+      and propose(survey, Preferences { ..preferences, join: gap }) returns joined {
     joined.is_as_strict_as(usual)
   }
 }
 
 // If a plan is found with no wall allowed, one is found whatever wall is allowed.
-pub proof fn more_wall_loses_no_plan(survey: Survey, preferences: Preferences, join: Meters?) {
-  claim if propose(survey, Preferences { ..preferences, max_wall: 0 }, join) returns _ {
-    not (propose(survey, preferences, join) fails _)
+pub proof fn more_wall_loses_no_plan(survey: Survey, preferences: Preferences) {
+  claim if propose(survey, Preferences { ..preferences, max_wall: 0 }) returns _ {
+    not (propose(survey, preferences) fails _)
   }
 }
 
@@ -137,15 +117,10 @@ fn Search.best_layout(self) -> Layout {
     if is_calm(@survey, second.plan()) { return @trimmed(second) }
 
     // Adding measures went astray again, so take them away from a layout that's known to work.
-    if @can_build(lined.plan()) { return @trimmed(lined) }
+    if @preferences.can_build(lined.plan()) { return @trimmed(lined) }
   }
 
   first
-}
-
-fn Search.can_build(self, plan: Plan) -> Bool {
-  most = @preferences.max_wall else return true
-  plan.wall_length() <= most
 }
 
 // In minutes on the average trip, with walls counted at their worth.
@@ -187,7 +162,7 @@ fn Search.best_change(self, layout: Layout, pier: Int, sources: Span) -> Change?
   changes = @measures(layout, sources.joined(@survey.piers[pier].span()))
   values = parallel.map(changes, change => {
     plan = layout.changed(change).plan()
-    if not @can_build(plan) { return 0.0 }
+    if not @preferences.can_build(plan) { return 0.0 }
 
     // A change gets no credit for making two boats miss each other. The next change anywhere on the
     // canal could undo that, and the search would pile up zones that calm nothing.
