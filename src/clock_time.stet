@@ -32,3 +32,8 @@ pub ClockTime is FromText {
 
 // From the start of the first day.
 pub fn ClockTime.seconds_since_midnight(self) -> Int { 3600 * @hour + 60 * @minute + @second }
+
+// A second from the start of the first day, as HH:MM:SS. The hours go on past 24.
+pub fn clock_text(second: Int) -> Text {
+  "{(second / 3600).zero_pad(2)}:{(second / 60 % 60).zero_pad(2)}:{(second % 60).zero_pad(2)}"
+}

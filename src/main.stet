@@ -4,7 +4,6 @@ import io
 import json
 import system
 import unix { FileInfo }
-import ./piers { end_margin_meters }
 import ./plan { Plan }
 import ./planner { propose }
 import ./preferences { Length, Preferences, Step, default_step, default_wall_per_minute }
@@ -12,6 +11,7 @@ import ./report
 import ./simulation { simulate }
 import ./survey { Refusal, Survey }
 import ./units { Meters }
+import ./warnings { Warning }
 
 // Follows boat wakes between a canal's walls, and finds what calms its piers.
 type Command =
@@ -78,41 +78,12 @@ fn print(text: Str) {
   io.write_stdout(text) catch e { fail Failure.lost_output("the report is incomplete: {e}") }
 }
 
-const no_margins = "no service has early_s or late_s, so the plan may fail if boats run a few "
-  + "seconds early or late"
-
-fn warn(warning: Str) { Log.line("wakes: warning: {system.unquoted_line(warning)}") }
-
-fn warn_of_ends(survey: Survey) {
-  for pier in survey.piers {
-    if not pier.is_near_an_end(survey.canal) { continue }
-    warn(
-      "{pier.name} is less than {end_margin_meters} m from an end of the survey, so its waves may "
-        + "be shown too low"
-    )
-  }
+fn warn_of(all: [Warning]) {
+  for warning in all { warn(warning) }
 }
 
-fn warn_of_midnight(survey: Survey) {
-  for service in survey.services {
-    for departure in service.backward_departures() {
-      warn(
-        "{service.name} leaves at {report.clock(departure)}, over 12 hours before the departure "
-          + "listed before it; hours from 24 mean the next day"
-      )
-    }
-  }
-}
-
-fn warn_of_unjoined(plan: Plan, gap: Meters) {
-  for i in 1..plan.slow_zones.size {
-    (first, second) = (plan.slow_zones[i - 1], plan.slow_zones[i])
-    if not first.is_within(gap, second) { continue }
-    warn(
-      "the slow zones from {first.from_m} to {first.to_m} m and from {second.from_m} to "
-        + "{second.to_m} m aren't joined, since that would put a pier over its limit"
-    )
-  }
+fn warn(warning: Warning) {
+  Log.line("wakes: warning: {system.unquoted_line(warning.message())}")
 }
 
 fn run_simulate(survey_file: cli.File, options: SimulateOptions) -> u8 {
@@ -128,8 +99,7 @@ fn run_simulate(survey_file: cli.File, options: SimulateOptions) -> u8 {
 
   why: Int? = if options.why is some(name) { pier_named(survey, name) } else { none }
 
-  warn_of_ends(survey)
-  warn_of_midnight(survey)
+  warn_of(warnings.about_survey(survey))
   simulation = simulate(survey, plan)
   print(report.simulation_report(survey, simulation))
   if why is some(pier) { print("\n" + report.why_report(survey, simulation, pier)) }
@@ -154,29 +124,26 @@ fn run_plan(survey_file: cli.File, options: PlanOptions) -> u8 {
   claim after propose(_, _) returned found { print_plan(plan: found) called }
 
   // The operator doesn't wait through a search to hear of a bad --out, or for the warnings.
-  claim before propose(_, _) {
+  claim before propose(surveyed, _) {
     (options.out is none or check_out returned _)
-      and warn_of_ends called
-      and warn_of_midnight called
+      and every warning in warnings.about_survey(surveyed) { warn(warning) called }
   }
 
   // The operator is always told when the plan will count on boats being on time to the second.
-  claim before propose(surveyed, _) { surveyed.has_margins() or warn(warning: no_margins) called }
+  claim before propose(surveyed, _) { surveyed.has_margins() or warn(warning: :no_margins) called }
 
   survey = load(survey_file, source => Survey.read(source))
   if options.out is some(out) {
     check_out(out, survey_file) catch io.Error(e) { fail Failure.lost_output(e.unquoted()) }
   }
 
-  warn_of_ends(survey)
-  warn_of_midnight(survey)
-  if not survey.has_margins() { warn(no_margins) }
+  warn_of(warnings.before_search(survey))
   plan = propose(survey, options.preferences()) catch e {
     print(report.no_plan_report(survey, e.closest))
     return 1
   }
 
-  if options.join is some(gap) { warn_of_unjoined(plan, gap) }
+  warn_of(warnings.after_search(plan, options.join))
   if options.out is some(out) {
     save_plan(out.path(), plan) catch not_saved {
       print_plan(survey, plan) catch not_shown { _ = report_failure(not_shown) }

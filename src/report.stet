@@ -2,6 +2,7 @@
 import parallel
 import unicode
 import ./census { Census, closing_time }
+import ./clock_time { clock_text }
 import ./effects { Effect, effects }
 import ./peak { boarding_peak }
 import ./pier_day { PierDay }
@@ -48,7 +49,7 @@ pub fn why_report(survey: Survey, simulation: Simulation, pier: Int) -> Text {
   for cause in peak.causes(survey, simulation.traces, pier) {
     rows.push([
       survey.services[cause.sailing.service].name,
-      clock(cause.sailing.departure),
+      clock_text(cause.sailing.departure),
       running(cause.move),
       centimeters(cause.millimeters),
     ])
@@ -98,7 +99,7 @@ fn piers_table(survey: Survey, simulation: Simulation) -> Text {
       survey.piers[i].name,
       centimeters(day.limit.units),
       peak.map(highest => centimeters(highest.millimeters)) else "-",
-      peak.map(highest => clock(highest.second)) else "-",
+      peak.map(highest => clock_text(highest.second)) else "-",
       centimeters(day.highest()),
       pier_verdict(day),
     ])
@@ -132,7 +133,7 @@ fn packets_line(survey: Survey, simulation: Simulation) -> Text {
   census = Census(survey.services, simulation.traces)
   closing = closing_time(survey.services, simulation.traces) / micros_per_second
   """
-    {census.released.with_commas()} packets were released. When the last boat left, at {clock(closing)},
+    {census.released.with_commas()} packets were released. When the last boat left, at {clock_text(closing)},
     {census.traveling.with_commas()} were traveling, {census.faded.with_commas()} had faded and {census.gone.with_commas()} were gone from the canal.
 
     """
@@ -159,10 +160,4 @@ fn minutes_range(delays: [Int]) -> Text {
   if least == most { most } else { "{least} to {most}" }
 }
 
-// The hours go on past 24 for a trip that ends after midnight.
-pub fn clock(second: Int) -> Text {
-  "{(second / 3600).zero_pad(2)}:{(second / 60 % 60).zero_pad(2)}:{(second % 60).zero_pad(2)}"
-}
-
 expect centimeters(5) == "0.5 cm" and centimeters(120) == "12.0 cm"
-expect clock(59) == "00:00:59" and clock(24 * 3600 + 61) == "24:01:01"
