@@ -133,10 +133,7 @@ fn run_plan(survey_file: cli.File, options: PlanOptions) -> u8 {
   claim before propose(surveyed, _) { surveyed.has_margins() or warn(warning: :no_margins) called }
 
   survey = load(survey_file, source => Survey.read(source))
-  if options.out is some(out) {
-    check_out(out, survey_file) catch io.Error(e) { fail Failure.lost_output(e.unquoted()) }
-  }
-
+  if options.out is some(out) { check_out(out, survey_file) }
   warn_of(warnings.before_search(survey))
   plan = propose(survey, options.preferences()) catch e {
     print(report.no_plan_report(survey, e.closest))
@@ -145,24 +142,26 @@ fn run_plan(survey_file: cli.File, options: PlanOptions) -> u8 {
 
   warn_of(warnings.after_search(plan, options.join))
   if options.out is some(out) {
-    save_plan(out.path(), plan) catch not_saved {
-      print_plan(survey, plan) catch not_shown { _ = report_failure(not_shown) }
-      fail not_saved
-    }
+    save_and_print(survey, plan, out)
+  } else {
+    print_plan(survey, plan)
   }
 
-  print_plan(survey, plan)
   0
 }
 
 // It neither makes nor changes the file, since the search may find no plan.
 fn check_out(out: cli.File, survey_file: cli.File) {
-  if io.is_same_file(out.path(), survey_file.path()) {
-    fail Failure.bad_input("--out would overwrite the survey")
-  }
+  {
+    if io.is_same_file(out.path(), survey_file.path()) {
+      fail Failure.bad_input("--out would overwrite the survey")
+    }
 
-  if out.text().ends_with("/") or io.stat(out.path())?.kind == :folder {
-    fail Failure.lost_output("the plan can't be saved: {out}: it's a folder")
+    if out.text().ends_with("/") or io.stat(out.path())?.kind == :folder {
+      fail Failure.lost_output("the plan can't be saved: {out}: it's a folder")
+    }
+  } catch io.Error(e) {
+    fail Failure.lost_output(e.unquoted())
   }
 
   // The program's limits allow this, and not a `stat` of the folder itself. Any other failure is
@@ -170,6 +169,16 @@ fn check_out(out: cli.File, survey_file: cli.File) {
   if FileInfo.open_parent(out.path(), :read) is :failed(:missing | :not_folder) {
     fail Failure.lost_output("the plan can't be saved: {out}: its folder doesn't exist")
   }
+}
+
+// The plan is shown even if it can't be saved, so that the search isn't wasted.
+fn save_and_print(survey: Survey, plan: Plan, out: cli.File) {
+  save_plan(out.path(), plan) catch not_saved {
+    print_plan(survey, plan) catch not_shown { _ = report_failure(not_shown) }
+    fail not_saved
+  }
+
+  print_plan(survey, plan)
 }
 
 fn print_plan(survey: Survey, plan: Plan) { print(report.plan_report(survey, plan)) }
