@@ -42,19 +42,20 @@ pub fn propose(survey: Survey, preferences: Preferences) -> Plan {
 
 // One search, whose plan is joined if that's asked for, and then checked.
 fn attempt(survey: Survey, preferences: Preferences) -> Plan {
-  found = best_plan(survey, preferences)
+  // The search doesn't see `join`, so joining starts from the plan that's proposed without it.
+  found = best_plan(survey, Preferences { ..preferences, join: none })
   plan = if preferences.join is some(gap) { join_zones(survey, found, gap) } else { found }
-  check_proposal(survey, preferences, plan)
-  plan
+  checked(survey, preferences, plan)
 }
 
 // The final check. It fails with NoPlan if a pier is over its limit.
-fn check_proposal(survey: Survey, preferences: Preferences, plan: Plan) {
+fn checked(survey: Survey, preferences: Preferences, take plan: Plan) -> Plan {
   survey.check_plan(plan) catch _ { panic("a layout only makes plans that its survey accepts") }
   if not preferences.can_build(plan) { panic("the search only adds walls that can be built") }
   simulation = simulate(survey, plan)
   if not simulation.meets_limits() { fail NoPlan { closest: plan } }
   proof safe_days_are_calm(survey, plan, simulation)
+  plan
 }
 
 // Joining never raises or lifts a limit of the plan that's proposed without it, or changes a wall.
@@ -93,7 +94,8 @@ spec fn is_calm_at(
   service: timetable.Service,
   stop: Int,
 ) -> Bool {
-  require 0 <= stop < service.stops.size
+  require 0 <= stop < service.stops.size, 0 <= service.stops[stop].pier < survey.piers.size
+  require 0 <= boat < traffic.sailings.size
 
   arrives = service.arrival(survey.canal.length(), plan.slow_zones, stop)
   leaves = arrives + service.dwell()
