@@ -1,7 +1,7 @@
 // A slow, plain model of boats that run early or late, which tries every possible day. It's written
 // from README.md and NOTES.md. Its wakes are made up, so that they're short and often tie.
 import random { Rng }
-import ./piers { Exposure }
+import ./berths { Exposure }
 import ./samples { small }
 import ./survey { Survey }
 import ./timetable { Boarding, Moves, Service, Trip }

@@ -1,8 +1,9 @@
-// Piers, and the wave energy that passes through the water in front of them.
+// Piers, and how the water in front of them is laid out. All of that water is the pier's berth.
+// It's cut along the bank into stretches, and each stretch is cut from the wall outward into
+// strips.
 import json { Json }
-import ./canal { Bank, Canal, Crossing, outline_between }
+import ./canal { Bank, Canal, Crossing, Reach, outline_between }
 import ./geometry { Quad }
-import ./packet { Packet }
 import ./units { Height, Meters, Name, Span }
 
 pub type BerthWidth = F64 where 1.0 <= it <= 100.0, "must be 1 to 100"
@@ -98,21 +99,13 @@ pub fn Pier.strips(self, canal: Canal) -> List<Strip> {
   @stretches().flat_map(stretch => edges.map(outer_edge => Strip { stretch, outer_edge }))
 }
 
-// One strip of one pier, where its waves are measured.
-pub data StripId { pier: Int, strip: Int }
-
-// The part of a strip that lies in one reach.
-data Patch { id: StripId, outline: Quad }
-
-// The berths of all the piers. A berth is all of the water in front of one pier. `areas` has a
-// list for each pier, with an area for each of its strips.
-pub type Berths { by_reach: List<List<Patch>>, areas: List<List<F64>> }
-
-pub data FlatBerth { pier: Int }
-
-// The wave energy in one strip. For each second since the boat's departure, it has the mean joules
-// in a square meter, and a calm second has no entry.
-pub type Exposure = Map<Int, F64>
+// The part of a strip that lies in one of the reaches along its stretch, or none if that's flat.
+pub fn Pier.outline_in(self, reach: Reach, strip: Strip) -> Quad? {
+  span = reach.span.overlap(strip.stretch) else panic("this reach covers a meter of the stretch")
+  start = @narrow(reach.crossing_at(F64(span.from)), strip)
+  end = @narrow(reach.crossing_at(F64(span.to)), strip)
+  outline_between(start, end)
+}
 
 // Narrows a line across the canal to one strip, which ends at the middle if it would pass it.
 fn Pier.narrow(self, across: Crossing, strip: Strip) -> Crossing {
@@ -123,57 +116,4 @@ fn Pier.narrow(self, across: Crossing, strip: Strip) -> Crossing {
     :left => Crossing { left: left.mix(right, inner), right: left.mix(right, outer) }
     :right => Crossing { left: right.mix(left, outer), right: right.mix(left, inner) }
   }
-}
-
-pub fn Berths.new(canal: Canal, piers: [Pier]) -> Berths {
-  var by_reach = List.filled(canal.reaches.size, List<Patch>())
-  var areas = List.filled(piers.size, List<F64>())
-  for index, pier in piers {
-    for i, strip in pier.strips(canal) {
-      var area = 0.0
-      for at in canal.reach_at(strip.stretch.from)..=canal.reach_at(strip.stretch.to - 1) {
-        reach = canal.reaches[at]
-        span =
-          reach.span.overlap(strip.stretch) else panic("this reach covers a meter of the stretch")
-        start = pier.narrow(reach.crossing_at(F64(span.from)), strip)
-        end = pier.narrow(reach.crossing_at(F64(span.to)), strip)
-        outline = outline_between(start, end) else fail FlatBerth { pier: index }
-        area += outline.area
-        by_reach[at].push(Patch { id: StripId { pier: index, strip: i }, outline })
-      }
-
-      areas[index].push(area)
-    }
-  }
-
-  Berths { by_reach, areas }
-}
-
-// For each second that a packet's next move spends in a strip, calls `add` with the strip, the
-// second and what the packet adds to that strip's exposure.
-pub fn Berths.measure(
-  self,
-  packet: Packet,
-  distance: F64,
-  lifetime: F64,
-  add: fn(StripId, Int, F64),
-) {
-  for patch in @by_reach[packet.reach] {
-    (near, far) = patch.outline.clip(packet.position, packet.heading, distance) else continue
-    enters = packet.time + near / packet.wave.group_speed
-    leaves = packet.time + far / packet.wave.group_speed
-    for second in second_of(enters)..=second_of(leaves) {
-      from = max(enters, F64(second))
-      to = min(leaves, F64(second + 1))
-      joules = F64(packet.energy) / 1e6 * ((packet.time - from) / lifetime).exp()
-
-      // It goes on fading through the second, so it counts as a shorter stay at this energy.
-      stay = -lifetime * ((from - to) / lifetime).expm1()
-      add(patch.id, second, joules * stay / @areas[patch.id.pier][patch.id.strip])
-    }
-  }
-}
-
-fn second_of(time: F64) -> Int {
-  time.floor().to_int() else panic("a packet's time is finite")
 }

@@ -1,4 +1,4 @@
-import ./piers { Exposure }
+import ./berths { Exposure }
 import ./samples { pier, small }
 import ./timetable { Boarding, Trip }
 import ./trace { Trace }

@@ -1,9 +1,10 @@
 // Reads and checks what the operator supplies: the canal, its piers, the boats and the timetable.
 import json { Json }
 import ./banks { Banks, Reflection }
+import ./berths { Berths }
 import ./canal { Bank, Canal, Section }
 import ./clock_time { ClockTime }
-import ./piers { Berths, Pier }
+import ./piers { Pier }
 import ./plan { BankSection, Plan, zones_fit }
 import ./timetable { BoardingSeconds, Direction, MarginSeconds, Moves, Service, Stop, on_time }
 import ./units { Name, Span, Speed }

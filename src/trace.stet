@@ -1,8 +1,8 @@
 // Releases the packets of one trip, and follows each to its end. Every trip of a service makes the
 // same waves, so one trace stands for them all.
 import vectors { vec2 }
+import ./berths { Exposure }
 import ./packet { Ending, Packet, Water }
-import ./piers { Exposure }
 import ./survey { Survey }
 import ./timetable { Direction, Leg, Trip }
 import ./units { Span }

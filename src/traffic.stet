@@ -6,7 +6,7 @@
 // always added in the survey's order, which makes even the rounding that of the day itself.
 part proofs/traffic
 
-import ./piers { Exposure }
+import ./berths { Exposure }
 import ./survey { Survey }
 import ./timeline { Timeline, is_allowed_for }
 import ./timetable { Moves, Service, on_time }
