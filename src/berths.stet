@@ -21,9 +21,12 @@ pub data FlatBerth { pier: Int }
 pub type Exposure = Map<Int, F64>
 
 pub fn Berths.new(canal: Canal, piers: [Pier]) -> Berths {
+  claim if succeeds { result.has_strips_of(canal, piers) }
+
   var by_reach = List.filled(canal.reaches.size, List<Patch>())
-  var areas = List.filled(piers.size, List<F64>())
+  var areas = List<List<F64>>()
   for index, pier in piers {
+    var strip_areas = List<F64>()
     for i, strip in pier.strips(canal) {
       var area = 0.0
       for at in canal.reach_at(strip.stretch.from)..=canal.reach_at(strip.stretch.to - 1) {
@@ -32,11 +35,27 @@ pub fn Berths.new(canal: Canal, piers: [Pier]) -> Berths {
         by_reach[at].push(Patch { id: StripId { pier: index, strip: i }, outline })
       }
 
-      areas[index].push(area)
+      strip_areas.push(area)
     }
+
+    areas.push(strip_areas)
   }
 
   Berths { by_reach, areas }
+}
+
+// Each pier has as many strips here as it has in its layout.
+pub spec fn Berths.has_strips_of(self, canal: Canal, piers: [Pier]) -> Bool {
+  @areas.size == piers.size and every i, pier in piers {
+    pier.strips(canal) returns _ and @areas[i].size == pier.strips(canal).size
+  }
+}
+
+pub fn Berths.strip_count(self, pier: Int) -> Int { @areas[pier].size }
+
+// For each pier, a calm exposure for each of its strips.
+pub fn Berths.calm_exposures(self) -> List<List<Exposure>> {
+  @areas.map(strips => strips.map(_ => Exposure()))
 }
 
 // For each second that a packet's next move spends in a strip, calls `add` with the strip, the

@@ -3,7 +3,7 @@
 import random { Rng }
 import ./berths { Exposure }
 import ./samples { small }
-import ./survey { Survey }
+import ./survey { Survey, with_piers }
 import ./timetable { Boarding, Moves, Service, Trip }
 import ./trace { Trace }
 import ./waves { millimeters_for }
@@ -46,11 +46,12 @@ pub fn draw(edit rng: Rng) -> Scene {
 
 // The scene as the program has it, at the survey's first pier.
 pub fn Scene.staged(self) -> (Survey, List<Trace>) {
-  var survey = small()
-  survey.wake_seconds = 1
-
   // The berth is 4 m wide, so it has a strip for each of the pier's stretches.
-  survey.piers[0].to_m = survey.piers[0].from_m + 10 + 10 * @strips()
+  var piers = small().piers
+  piers[0].to_m = piers[0].from_m + 10 + 10 * @strips()
+
+  var survey = with_piers(small(), piers)
+  survey.wake_seconds = 1
   survey.services = @lines.map(line => Service {
     ..small().services[0],
     departures: line.departures,

@@ -81,10 +81,7 @@ fn most_added(traffic: Traffic, sailing: Sailing, moves: Moves, second: Int) -> 
 
 // For each of a pier's strips.
 fn traffic_at(survey: Survey, traces: [Trace], pier: Int) -> List<Traffic> {
-  List.filled_by(
-    survey.piers[pier].strips(survey.canal).size,
-    i => Traffic(survey, traces, pier, i),
-  )
+  List.filled_by(survey.berths.strip_count(pier), strip => Traffic(survey, traces, pier, strip))
 }
 
 // In each second, the highest waves that one boat may board in, at any of the strips.

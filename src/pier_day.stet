@@ -52,7 +52,7 @@ pub fn PierDay.new(survey: Survey, traces: [Trace], pier: Int) -> PierDay {
   boardings = windows_at(sailings, traces, pier)
   start = opening_time(sailings)
   var any_time = Timeline { start }, while_boarding = Timeline { start }
-  for strip in 0..survey.piers[pier].strips(survey.canal).size {
+  for strip in 0..survey.berths.strip_count(pier) {
     // The waves so far cover each strip that's done.
     invariant every done in 0..strip {
       Traffic(survey, traces, pier, done) returns _

@@ -3,12 +3,13 @@ import random
 import ./drawn
 import ./layout { Layout }
 import ./samples { small, small_with }
+import ./survey { set_wave_limit }
 import ./units { Height }
 import ./written { Boat, Pier, Row, Section, Service }
 
 test "a canal that's calm enough needs no plan" {
   var survey = small()
-  for edit pier in survey.piers { pier.limit_cm = 45 }
+  for pier in 0..survey.piers.size { set_wave_limit(edit survey, pier, 45) }
   expect propose(survey, Preferences {}) == Plan {}
 }
 
@@ -45,7 +46,7 @@ test "a boat isn't slowed to the speed at which its wake is worst" {
 test "short panels are built, though each calms a pier by less than a millimeter" {
   var survey = small()
   for edit service in survey.services { service.speed = 8 }
-  for edit pier in survey.piers { pier.limit_cm = 4.1 }
+  for pier in 0..survey.piers.size { set_wave_limit(edit survey, pier, 4.1) }
   expect propose(survey, Preferences { step: each(50, 10, 5), max_wall: 150 }).wall_length() > 0
 }
 
@@ -97,7 +98,7 @@ fn expect_plain_plan_found(edit rng: random.Rng, source: written.Survey) {
   known = if rng.below(3) == 0 { plain.plan() } else { plain.fully_lined().plan() }
 
   for pier, day in simulate(survey, known).days {
-    survey.piers[pier].limit_cm = Height.units(day.boarding_height() else continue)
+    set_wave_limit(edit survey, pier, Height.units(day.boarding_height() else continue))
   }
 
   plan = propose(survey, Preferences { step: 5 + rng.below(49), max_wall: known.wall_length() })

@@ -1,12 +1,12 @@
 import ./berths { Exposure }
 import ./samples { pier, small }
+import ./survey { set_wave_limit, with_piers }
 import ./timetable { Boarding, Trip }
 import ./trace { Trace }
 
 test "only waves during boarding count against a pier, but the highest at any time is shown" {
-  var survey = small()
-  survey.piers.push(pier("Closed", 150))
-  for edit listed in survey.piers { listed.limit_cm = 10 }
+  var survey = with_piers(small(), small().piers + [pier("Closed", 150)])
+  for i in 0..survey.piers.size { set_wave_limit(edit survey, i, 10) }
   survey.services.truncate(1)
   survey.services[0].departures = [0]
   survey.wake_seconds = 1

@@ -45,24 +45,26 @@ BoatEntry is Json
 ServiceEntry is Json
 SurveyFile is Json
 
-pub data Survey {
-  canal: Canal,
-  openings: List<BankSection>,
-  piers: List<Pier>,
-  berths: Berths,
-  services: List<Service>,
-  wall_reflection: Reflection,
-  absorber_reflection: Reflection,
+pub type Survey {
+  pub readonly canal: Canal,
+  pub openings: List<BankSection>,
+  pub readonly piers: List<Pier>,
+  pub readonly berths: Berths,
+  pub services: List<Service>,
+  pub wall_reflection: Reflection,
+  pub absorber_reflection: Reflection,
 
   // The seconds in which a traveling packet's energy falls by a factor of e.
-  lifetime: F64,
+  pub lifetime: F64,
 
   // How long one wake takes to run past a place.
-  wake_seconds: WakeSeconds,
+  pub wake_seconds: WakeSeconds,
 }
   where every service in services {
     every stop in service.stops { 0 <= stop.pier < piers.size and stop.at <= canal.length() }
   }
+  // The berths are those of these piers, so counting their strips leaves none out.
+  claim @berths.has_strips_of(@canal, @piers)
 
 // Why a survey or a plan is refused.
 pub data Refusal { message: Text }

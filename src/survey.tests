@@ -1,4 +1,14 @@
 import ./samples { small, small_json, small_with }
+import ./units { Height }
+
+// Other modules can't change a survey's piers, since its berths have to change with them.
+pub fn with_piers(survey: Survey, take piers: List<Pier>) -> Survey {
+  Survey { ..survey, berths: Berths(survey.canal, piers), piers }
+}
+
+pub fn set_wave_limit(edit survey: Survey, pier: Int, limit_cm: Height) {
+  survey.piers[pier].limit_cm = limit_cm
+}
 
 fn complaint(before: Str, after: Str) -> Text {
   _ = small_with(before, after) catch e { return e.message }

@@ -43,7 +43,7 @@ pub fn Trace.new(
     if leg.span.overlap(part) is some(span) { shed(survey, leg, direction, span, edit releases) }
   }
 
-  var exposures = survey.piers.map(pier => pier.strips(survey.canal).map(_ => Exposure()))
+  var exposures = survey.berths.calm_exposures()
   var sources = List<Span?>.filled(survey.piers.size, none)
   endings = releases.map(release => {
     var packet = copy release.packet
