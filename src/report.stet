@@ -87,43 +87,53 @@ fn trips_table(survey: Survey, plan: Plan, simulation: Simulation) -> Text {
   unicode.format_table(rows, [:left, :right, :right])
 }
 
+// One column of the table of piers, with a cell for each pier.
+data Column { heading: Text, align: unicode.Align = :right, cells: List<Text> }
+
 fn piers_table(survey: Survey, simulation: Simulation) -> Text {
-  peaks = parallel.filled_by(simulation.days.size, i => {
-    boarding_peak(survey, simulation.traces, i, simulation.days[i])
+  days = simulation.days
+  peaks = parallel.filled_by(days.size, i => boarding_peak(survey, simulation.traces, i, days[i]))
+
+  var columns: List<Column> = [
+    Column { heading: "Pier", align: :left, cells: survey.piers.map(pier => pier.name) },
+    Column { heading: "Limit", cells: days.map(day => centimeters(day.limit.units)) },
+  ]
+
+  if survey.has_margins() { columns.push(on_time_column(survey, simulation)) }
+  columns.append([
+    Column { heading: "Boarding", cells: peaks.map(peak => height_cell(peak?.millimeters)) },
+    Column { heading: "At", cells: peaks.map(peak => time_cell(peak?.second)) },
+    Column { heading: "Any time", cells: days.map(day => centimeters(day.highest())) },
+    Column { heading: "Verdict", align: :left, cells: days.map(day => pier_verdict(day)) },
+  ])
+
+  title = if survey.has_margins() {
+    "Highest waves, with boats early or late"
+  } else {
+    "Highest waves"
+  }
+
+  "{title}\n{table_of(columns, days.size)}"
+}
+
+fn on_time_column(survey: Survey, simulation: Simulation) -> Column {
+  punctual = survey.without_margins()
+  cells = List.filled_by(survey.piers.size, pier => {
+    height_cell(PierDay(punctual, simulation.traces, pier).boarding_height())
   })
 
-  var rows: List<List<Text>> = [["Pier", "Limit", "Boarding", "At", "Any time", "Verdict"]]
-  for i, day in simulation.days {
-    peak = peaks[i]
-    rows.push([
-      survey.piers[i].name,
-      centimeters(day.limit.units),
-      peak.map(highest => centimeters(highest.millimeters)) else "-",
-      peak.map(highest => clock_text(highest.second)) else "-",
-      centimeters(day.highest()),
-      pier_verdict(day),
-    ])
-  }
-
-  if not survey.has_margins() {
-    return "Highest waves\n" + unicode.format_table(rows, [:left, :right, :right, :right, :right])
-  }
-
-  for i, cell in on_time_column(survey, simulation) { rows[i].insert(2, cell) }
-  "Highest waves, with boats early or late\n"
-    + unicode.format_table(rows, [:left, :right, :right, :right, :right, :right])
+  Column { heading: "On time", cells }
 }
 
-fn on_time_column(survey: Survey, simulation: Simulation) -> List<Text> {
-  punctual = survey.without_margins()
-  var column: List<Text> = ["On time"]
-  for pier in 0..survey.piers.size {
-    height = PierDay(punctual, simulation.traces, pier).boarding_height()
-    column.push(height.map(millimeters => centimeters(millimeters)) else "-")
-  }
-
-  column
+fn table_of(columns: [Column], row_count: Int) -> Text {
+  var rows: List<List<Text>> = [columns.map(column => column.heading)]
+  for row in 0..row_count { rows.push(columns.map(column => column.cells[row])) }
+  unicode.format_table(rows, columns.map(column => column.align))
 }
+
+// These two cells are a dash at a pier where no boat stops.
+fn height_cell(millimeters: Int?) -> Text { centimeters(millimeters else return "-") }
+fn time_cell(second: Int?) -> Text { clock_text(second else return "-") }
 
 fn pier_verdict(day: PierDay) -> Str {
   if day.boardings.is_empty() { "no boat stops" } else if day.meets_limit() { "ok" } else { "OVER" }
