@@ -63,9 +63,30 @@ pub fn outline_between(start: Crossing, end: Crossing) -> Quad? {
   Quad.of([start.right, end.right, end.left, start.left])
 }
 
+// Sections have to be a meter apart, and the canal a meter wide on average between them. Both may
+// fall short by a millimeter, since a survey's coordinates are rounded.
+const least_gap = 0.999
+const least_width = 0.999
+
 // Two sections that are written a meter apart are at least this far apart once their coordinates
 // have been rounded to floats, anywhere on the map.
 const full_meter = 0.999999
+
+// The whole meter along the canal at which a section is placed, or none if it's too close to the
+// one before it, which was placed at `previous`. `distance` is how far along the canal the section
+// really is, and `gap` is how far it is from the one before.
+fn place_of(distance: F64, gap: F64, previous: Meters) -> Int? {
+  if gap < least_gap { return none }
+
+  // Rounding each section's own distance, and not the gaps, keeps the errors from adding up.
+  nearest = distance.round().to_int() else panic("coordinates are bounded")
+  if nearest > previous { return nearest }
+
+  // That meter is taken. This can happen to sections a full meter apart, such as 126.5 and
+  // 127.49999999999999, which must not be refused, so the later one takes the next meter. A gap
+  // that's really under a meter gets no such help.
+  if gap >= full_meter { previous + 1 } else { none }
+}
 
 pub fn Canal.new(sections: [Section]) -> Canal {
   var reaches = List<Reach>(), length = 0.0, from: Meters = 0
@@ -74,15 +95,10 @@ pub fn Canal.new(sections: [Section]) -> Canal {
     end = sections[at].crossing()
     gap = (end.middle() - start.middle()).length()
     length += gap
-
-    // Each section is placed at the nearest whole meter, so rounding doesn't add up.
-    nearest = length.round().to_int() else panic("coordinates are bounded")
-    if gap < 0.999 or (gap < full_meter and nearest <= from) { fail OutlineError.too_close(at) }
-
-    // Two that are a meter apart can round to the same one, as 126.5 and 127.49999999999999 do.
-    to = Meters.of(max(nearest, from + 1)) else fail OutlineError.too_long
+    place = place_of(length, gap, from) else fail OutlineError.too_close(at)
+    to = Meters.of(place) else fail OutlineError.too_long
     outline = outline_between(start, end) else fail OutlineError.not_convex(at)
-    if outline.area < 0.999 * gap { fail OutlineError.too_narrow(at) }
+    if outline.area < least_width * gap { fail OutlineError.too_narrow(at) }
     depth = (sections[at - 1].depth_m + sections[at].depth_m) / 2.0
     reaches.push(Reach { span: Span { from, to }, start, end, outline, depth })
     from = to

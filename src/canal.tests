@@ -22,6 +22,13 @@ test "rounding doesn't add up over many sections" {
   expect Canal(List.filled_by(101, i => section(F64(i) * 1.4))).length() == 140
 }
 
+test "a gap just under a meter is let through only by a millimeter, and only to a free meter" {
+  expect place_of(100.9995, 0.9995, 100) == 101
+  expect place_of(100.9985, 0.9985, 100) is none
+  expect place_of(10.4995, 0.9995, 10) is none
+  expect place_of(127.49999999999999, 0.99999999999999, 127) == 128
+}
+
 test "sections a meter or more apart keep their places, at any position and heading" (seed: u64) {
   var rng = random.new(seed)
   far = [0.0, 1.0, 1.5e6, 9.9e7][rng.below(4)]
