@@ -26,6 +26,7 @@ pub type PierDay {
 
 // `traces` has one trace for each of the survey's services.
 pub fn PierDay.new(survey: Survey, traces: [Trace], pier: Int) -> PierDay {
+  require traces.size == survey.services.size
   claim result.limit == survey.piers[pier].limit_cm
 
   // It never looks calmer than any of its strips is, on any possible day.
