@@ -60,7 +60,7 @@ None.
 - A slow zone applies in both directions and all day, and doesn't affect a boat that's already slower.
 - A proposed limit is always a speed in some boat's table, and never below the table of a boat that it
   slows. A plan that's written by hand may use any speed within the tables.
-- A panel of wall beside an opening or the canal's end stops there, whatever `--step` is, so it can be
+- A proposed wall beside an opening or the canal's end stops there, whatever `--step` is, so it can be
   shorter than 5 m.
 - When `--join`'s joins are made one at a time, they're tried from the canal's first section. Those that
   were left out are tried again, until no more can be made.
